@@ -1,0 +1,184 @@
+// One sensor's readings of one day, summarized at one level of detail.
+import ./summary { Summary, Temperature }
+
+pub const micros_per_hour = 3_600_000_000
+pub const micros_per_day = 86_400_000_000
+
+// A time of day, in microseconds since midnight UTC.
+pub type Offset = Int where 0 <= it < micros_per_day
+
+pub data Sample { at: Offset, temperature: Temperature }
+
+// How much time a bucket covers, from the finest tier to the coarsest. A raw reading is a bucket
+// of its own, so every tier is folded and queried by the same code.
+pub type Tier = reading | hour | day
+
+pub fn Tier.bucket_start(self, at: Offset) -> Offset {
+  claim if self == :reading { result == at }
+  claim if self == :hour {
+    result % micros_per_hour == 0 and 0 <= at - result < micros_per_hour
+  }
+
+  claim if self == :day { result == 0 }
+
+  match self {
+    :reading => at
+    :hour => at / micros_per_hour * micros_per_hour
+    :day => 0
+  }
+}
+
+pub fn Tier.is_finer_than(self, other: Tier) -> Bool { Int(self) < Int(other) }
+
+pub type Buckets { pub readonly tier: Tier, pub readonly by_start: Map<Offset, Summary> }
+
+pub fn Buckets.new(tier: Tier) -> Buckets {
+  claim result.tier == tier and result.describes([])
+
+  Buckets { tier, by_start: Map() }
+}
+
+pub fn Buckets.add(edit self, sample: Sample) {
+  claim @tier == old @tier
+  claim every samples: [Sample] {
+    if (old self).describes(samples) { @describes(samples + [sample]) }
+  }
+
+  @merge_in(sample.at, Summary.of_one(sample.temperature))
+}
+
+// Detail can't be brought back, so asking for a finer tier changes nothing.
+pub fn Buckets.folded(self, tier: Tier) -> Buckets {
+  claim result.tier == if @tier.is_finer_than(tier) { tier } else { @tier }
+  claim every samples: [Sample] {
+    if @describes(samples) { result.describes(samples) }
+  }
+
+  if not @tier.is_finer_than(tier) { return self }
+  var coarser = Buckets.new(tier)
+  entries = @by_start.entry_list()
+  spec starts = entries.map(entry => entry.key)
+  for i, entry in entries {
+    invariant coarser.tier == tier
+    invariant every samples: [Sample] {
+      if @describes(samples) { coarser.describes(in_buckets(samples, @tier, starts[..i])) }
+    }
+
+    spec before = coarser
+    coarser.merge_in(entry.key, entry.value)
+    prove every samples: [Sample] {
+      if @describes(samples) {
+        coarser.describes(in_buckets(samples, @tier, starts[..i + 1]))
+      }
+    } by {
+      spec done = in_buckets(samples, @tier, starts[..i])
+      spec next = in_bucket(samples, @tier, entry.key)
+      prove not starts[..i].has(entry.key)
+      prove starts[..i + 1] == starts[..i] + [entry.key]
+      prove entry.value.describes(temperatures(next))
+      prove every sample in next { tier.bucket_start(sample.at) == tier.bucket_start(entry.key) }
+      prove coarser.describes(done + next)
+      one_more_bucket(samples, @tier, starts[..i], entry.key)
+      order_is_ignored(coarser, done + next, in_buckets(samples, @tier, starts[..i + 1]))
+    }
+  }
+
+  prove every samples: [Sample] {
+    if @describes(samples) { coarser.describes(samples) }
+  } by {
+    every_sample_has_a_bucket(self, samples)
+    prove every sample in samples { starts.has(@tier.bucket_start(sample.at)) }
+    prove in_buckets(samples, @tier, starts) == samples
+  }
+
+  coarser
+}
+
+fn Buckets.merge_in(edit self, at: Offset, summary: Summary) {
+  claim @tier == old @tier
+  claim every held: [Sample], added: [Sample] {
+    if (old self).describes(held)
+        and summary.describes(temperatures(added))
+        and every sample in added { @tier.bucket_start(sample.at) == @tier.bucket_start(at) } {
+      @describes(held + added)
+    }
+  }
+
+  start = @tier.bucket_start(at)
+  @by_start[start] = if @by_start.get(start) is some(held) { held.merged(summary) } else { summary }
+}
+
+// Whether each bucket is the exact summary of the samples that were taken in its time, and there's
+// a bucket for every sample.
+pub spec fn Buckets.describes(self, samples: [Sample]) -> Bool {
+  every start: Offset {
+    taken = temperatures(in_bucket(samples, @tier, start))
+    if @by_start.get(start) is some(summary) { summary.describes(taken) } else { taken.size == 0 }
+  }
+}
+
+spec fn temperatures(samples: [Sample]) -> [Temperature] {
+  samples.map(sample => sample.temperature)
+}
+
+spec fn in_bucket(samples: [Sample], tier: Tier, start: Offset) -> [Sample] {
+  samples.filter(sample => tier.bucket_start(sample.at) == start)
+}
+
+spec fn in_buckets(samples: [Sample], tier: Tier, starts: [Offset]) -> [Sample] {
+  samples.filter(sample => starts.has(tier.bucket_start(sample.at)))
+}
+
+proof fn one_more_bucket(samples: [Sample], tier: Tier, starts: [Offset], start: Offset) {
+  require not starts.has(start)
+  claim is_permutation(
+    in_buckets(samples, tier, starts) + in_bucket(samples, tier, start),
+    in_buckets(samples, tier, starts + [start]),
+  )
+}
+
+proof fn order_is_ignored(buckets: Buckets, a: [Sample], b: [Sample]) {
+  require is_permutation(a, b), buckets.describes(a)
+  claim buckets.describes(b)
+
+  prove every start: Offset {
+    is_permutation(
+      temperatures(in_bucket(a, buckets.tier, start)),
+      temperatures(in_bucket(b, buckets.tier, start)),
+    )
+  } by {
+    permutation_filter(a, b, sample => buckets.tier.bucket_start(sample.at) == start)
+    permutation_map(
+      in_bucket(a, buckets.tier, start),
+      in_bucket(b, buckets.tier, start),
+      sample => sample.temperature,
+    )
+  }
+
+  prove every start: Offset {
+    if buckets.by_start.get(start) is some(summary) {
+      summary.describes(temperatures(in_bucket(b, buckets.tier, start)))
+    }
+  } by {
+    if buckets.by_start.get(start) is some(held) {
+      summary_ignores_order(
+        held,
+        temperatures(in_bucket(a, buckets.tier, start)),
+        temperatures(in_bucket(b, buckets.tier, start)),
+      )
+    }
+  }
+}
+
+proof fn every_sample_has_a_bucket(buckets: Buckets, samples: [Sample]) {
+  require buckets.describes(samples)
+  claim every sample in samples { buckets.by_start.has(buckets.tier.bucket_start(sample.at)) }
+}
+
+proof fn summary_ignores_order(summary: Summary, a: [Temperature], b: [Temperature]) {
+  require is_permutation(a, b), summary.describes(a)
+  claim summary.describes(b)
+
+  permutation_sum(a, b, reading => reading.units)
+  permutation_has_same_items(a, b)
+}
