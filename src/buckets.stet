@@ -47,6 +47,33 @@ pub fn Buckets.add(edit self, sample: Sample) {
   @merge_in(sample.at, Summary.of_one(sample.temperature))
 }
 
+// Whether the sample's temperature is within the range of the bucket for its time.
+pub fn Buckets.covers(self, sample: Sample) -> Bool {
+  claim every samples: [Sample] {
+    if @describes(samples) and samples.has(sample) { result }
+  }
+
+  claim every samples: [Sample] {
+    if @describes(samples) and result {
+      any held in samples { held.temperature >= sample.temperature }
+    }
+  }
+
+  claim every samples: [Sample] {
+    if @describes(samples) and result and @tier == :reading {
+      any held in samples {
+        held.at == sample.at and held.temperature >= sample.temperature
+      }
+        and any held in samples {
+          held.at == sample.at and held.temperature <= sample.temperature
+        }
+    }
+  }
+
+  @by_start.get(@tier.bucket_start(sample.at)) is some(summary)
+    and summary.min <= sample.temperature <= summary.max
+}
+
 // Detail can't be brought back, so asking for a finer tier changes nothing.
 pub fn Buckets.folded(self, tier: Tier) -> Buckets {
   claim result.tier == if @tier.is_finer_than(tier) { tier } else { @tier }

@@ -1,0 +1,66 @@
+// One sensor's day, in which each reading counts once however often it's sent.
+import ./buckets { Buckets, Offset, Sample, Tier }
+
+// `times` has the time of every reading, even one that has been folded. Without it, a reading that
+// was sent again after a rollup would look like a late one.
+pub type Series { pub readonly buckets: Buckets, pub readonly times: Set<Offset> }
+
+// A conflict is another temperature for a time that already has one.
+pub type Outcome = added | repeat | conflict
+
+pub fn Series.new(tier: Tier) -> Series {
+  claim result.buckets.tier == tier and result.holds([])
+
+  Series { buckets: Buckets.new(tier), times: Set() }
+}
+
+pub fn Series.record(edit self, sample: Sample) -> Outcome {
+  claim @buckets.tier == old @buckets.tier
+
+  // A reading is counted if its time is new, and otherwise nothing changes.
+  claim every held: [Sample] {
+    if (old self).holds(held) {
+      if held.any(each => each.at == sample.at) {
+        result != :added and @holds(held)
+      } else {
+        result == :added and @holds(held + [sample])
+      }
+    }
+  }
+
+  // It's always safe to send a reading again.
+  claim every held: [Sample] {
+    if (old self).holds(held) and held.has(sample) { result == :repeat }
+  }
+
+  // A new maximum is never passed over as a repeat. Until it's folded, nor is any other reading.
+  claim every held: [Sample] {
+    if (old self).holds(held) and result == :repeat {
+      held.any(each => each.temperature >= sample.temperature)
+        and (@buckets.tier != :reading or held.has(sample))
+    }
+  }
+
+  if @times.has(sample.at) {
+    return if @buckets.covers(sample) { :repeat } else { :conflict }
+  }
+
+  @times.add(sample.at)
+  @buckets.add(sample)
+  :added
+}
+
+pub fn Series.fold(edit self, tier: Tier) {
+  claim every held: [Sample] {
+    if (old self).holds(held) { @holds(held) }
+  }
+
+  @buckets = @buckets.folded(tier)
+}
+
+// Whether this has counted just these samples, no two of which were taken at the same time.
+pub spec fn Series.holds(self, samples: [Sample]) -> Bool {
+  @buckets.describes(samples)
+    and samples.all_distinct(sample => sample.at)
+    and every at: Offset { @times.has(at) == samples.any(sample => sample.at == at) }
+}
