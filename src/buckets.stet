@@ -30,7 +30,8 @@ pub fn Tier.bucket_start(self, at: Offset) -> Offset {
 
 pub fn Tier.is_finer_than(self, other: Tier) -> Bool { Int(self) < Int(other) }
 
-pub type Buckets { pub readonly tier: Tier, pub readonly by_start: Map<Offset, Summary> }
+pub data Bucket { start: Offset, summary: Summary }
+pub data Buckets { tier: Tier, by_start: Map<Offset, Summary> }
 
 pub fn Buckets.new(tier: Tier) -> Buckets {
   claim result.tier == tier and result.describes([])
@@ -45,6 +46,10 @@ pub fn Buckets.add(edit self, sample: Sample) {
   }
 
   @merge_in(sample.at, Summary.of_one(sample.temperature))
+}
+
+pub fn Buckets.in_order(self) -> List<Bucket> {
+  @by_start.map((start, summary) => Bucket { start, summary }).sorted_by(bucket => bucket.start)
 }
 
 // Whether the sample's temperature is within the range of the bucket for its time.

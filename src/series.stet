@@ -3,7 +3,7 @@ import ./buckets { Buckets, Offset, Sample, Tier }
 
 // `times` has the time of every reading, even one that has been folded. Without it, a reading that
 // was sent again after a rollup would look like a late one.
-pub type Series { pub readonly buckets: Buckets, pub readonly times: Set<Offset> }
+pub data Series { buckets: Buckets, times: Set<Offset> }
 
 // A conflict is another temperature for a time that already has one.
 pub type Outcome = added | repeat | conflict
