@@ -7,11 +7,11 @@ import ./summary { Degrees, Summary, Temperature }
 pub data PackedSeries { times: PackedTimes, values: Values }
 
 // Raw temperatures are in the order of their times. A whole day's summary starts at hour 0.
-type Values = raw(List<Temperature>) | folded(List<PackedSummary>)
-type Hour = Int where 0 <= it < 24
+pub type Values = raw(List<Temperature>) | folded(List<PackedSummary>)
+pub type Hour = Int where 0 <= it < 24
 
 // This is flat, so that a list of them is saved with its field names only once.
-data PackedSummary { hour: Hour, count: Int, sum: Degrees, min: Temperature, max: Temperature }
+pub data PackedSummary { hour: Hour, count: Int, sum: Degrees, min: Temperature, max: Temperature }
   where count >= 1 and min <= max
 
 pub fn pack(series: Series) -> PackedSeries {
