@@ -1,0 +1,60 @@
+// The readings that one `add` is given, as CSV rows of sensor, time and temperature.
+import csv
+import time
+import ./buckets { Offset, Sample, micros_per_day }
+import ./summary
+
+pub type Readings = Map<Text, List<Sample>>
+pub data Batch { by_date: Map<time.Date, Readings> = Map(), size: Int = 0 }
+
+pub table Problem | message: Literal {
+  not_utf8        | "it isn't UTF-8"
+  cut_off         | "it doesn't end with a newline, so it may have been cut off"
+  not_csv         | "it isn't valid CSV"
+  bad_cells       | "expected sensor,time,temperature"
+  bad_sensor      | "the sensor's name is empty or has a control character"
+  bad_time        | "expected a time with its zone, such as 2027-01-06T08:00:00Z"
+  bad_temperature | "expected a temperature from -273.15 to 9999.9999, with up to four decimals"
+}
+
+pub data BadLine { line: Int, problem: Problem }
+
+pub fn parse(input: [u8]) -> Batch {
+  // A writer that died may have left "3" of "35.2", which couldn't be corrected once it's stored.
+  if not input.is_empty() and input.last() != '\n' {
+    fail BadLine { line: input.count(byte => byte == '\n') + 1, problem: :cut_off }
+  }
+
+  text = input.utf8() else fail BadLine { line: first_line_not_utf8(input), problem: :not_utf8 }
+  var rows = csv.reader(text, ','), batch = Batch {}
+  while rows.next() catch e { fail BadLine { line: e.line, problem: :not_csv } } {
+    batch.add_row(rows.row) catch problem { fail BadLine { line: rows.line, problem } }
+  }
+
+  batch
+}
+
+fn first_line_not_utf8(input: [u8]) -> Int {
+  index = input.split('\n').list().find_where(line => line.utf8() is none)
+    else panic("a newline is never inside a character")
+  index + 1
+}
+
+// A header is skipped wherever it is, so that several exports can be joined into one input.
+fn Batch.add_row(edit self, cells: [Text]) {
+  [sensor, taken, degrees] = cells.map(cell => cell.trim()) else fail Problem.bad_cells
+  if sensor == "sensor" and taken == "time" and degrees == "temperature" { return }
+  if not is_sensor_name(sensor) { fail Problem.bad_sensor }
+  moment = time.parse(taken) else fail Problem.bad_time
+  temperature = summary.parse_temperature(degrees) else fail Problem.bad_temperature
+
+  edit readings = @by_date.get_or_insert(time.date(moment), Map())
+  readings.get_or_insert(sensor, []).push(Sample { at: offset_of(moment), temperature })
+  @size += 1
+}
+
+fn is_sensor_name(name: Str) -> Bool {
+  not name.is_empty() and not name.chars.any(c => c.is_unsafe_to_print())
+}
+
+fn offset_of(moment: Moment) -> Offset { moment.micros().floor_mod(micros_per_day) }

@@ -1,0 +1,48 @@
+fn samples_of(batch: Batch, date: Str, sensor: Str) -> List<Sample>? {
+  readings = try batch.by_date.get(try time.Date.parse(date))
+  try readings.get(sensor)
+}
+
+test "readings are grouped by their day in UTC, and by sensor" {
+  batch = parse("""
+    sensor,time,temperature
+    a,2027-01-02T00:30:00+01:00,20.5
+
+    "b, deep", 2027-01-02T00:00:00.25Z , -3\r
+    a,1969-12-31T23:59:59Z,1
+
+    """)
+  expect batch.size == 3
+  expect samples_of(batch, "2027-01-01", "a") == [Sample { at: 84_600_000_000, temperature: 20.5 }]
+  expect samples_of(batch, "2027-01-02", "b, deep") == [Sample { at: 250_000, temperature: -3 }]
+  expect samples_of(batch, "1969-12-31", "a") == [Sample { at: 86_399_000_000, temperature: 1 }]
+}
+
+expect parse("") == Batch {}
+
+fn problem_in(line: [u8]) -> Problem? {
+  _ = parse(concat(["a,2027-01-01T00:00:00Z,20\n", line])) catch e {
+    expect e.line == 2
+    return e.problem
+  }
+
+  none
+}
+
+test "a bad line is named, with what's wrong" {
+  expect problem_in("a,2027-01-01T00:00:01Z,3") == :cut_off
+  expect problem_in([0xff, '\n']) == :not_utf8
+  expect problem_in("\"a,2027-01-01T00:00:01Z,3\n") == :not_csv
+  expect problem_in("a,2027-01-01T00:00:01Z,20,5\n") == :bad_cells
+  expect problem_in(" ,2027-01-01T00:00:01Z,20\n") == :bad_sensor
+  expect problem_in("a\u{1b},2027-01-01T00:00:01Z,20\n") == :bad_sensor
+  expect problem_in("a,2027-01-01T00:00:01,20\n") == :bad_time
+  expect problem_in("a,2027-02-30T00:00:01Z,20\n") == :bad_time
+  expect problem_in("a,2027-01-01T00:00:01Z,-999\n") == :bad_temperature
+}
+
+test "damaged input is read or refused, with no panic" (at: u8, byte: u8) {
+  var input = copy "sensor,time,temperature\n\"a\",9999-12-31T23:59:59.5+01:00,-20.5\n".bytes
+  input[Int(at) % input.size] = byte
+  _ = parse(input) catch _ {}
+}
