@@ -1,0 +1,36 @@
+// A store is a folder with a file for each day, such as 2027-01-06.day.
+//
+// All that's known of a reading is in its day's file, and a file is only ever replaced whole, by a
+// rename. So a kill leaves each day as it was or as it should be, and there's nothing to recover.
+import io
+import time
+import ./batch { Batch }
+import ./day { Day }
+
+// Returns how many of the readings were new, once they're all safe from a kill or a power cut. If
+// it's stopped, some days may have theirs and others not, and adding the batch again finishes it.
+pub fn add(folder: Path, readings: Batch) -> Int {
+  io.make_folders(folder)
+  _lock = io.lock("{folder}/")
+
+  // Nothing is saved until every day has accepted its readings.
+  var days = List<Day>(), added = 0
+  for date, by_sensor in readings.by_date {
+    var updated = load(folder, date) catch io.Error { reason: :missing, .. } { Day.new(date) }
+    for sensor, samples in by_sensor { added += updated.record(sensor, samples) }
+    days.push(updated)
+  }
+
+  // A day that got only repeats is saved too. The run that first added them may have been killed
+  // before its rename was synced, and this run is about to acknowledge them.
+  for updated in days { save(folder, updated) }
+  added
+}
+
+fn load(folder: Path, date: time.Date) -> Day { day.decode(io.read(file_of(folder, date)), date) }
+
+fn save(folder: Path, updated: Day) { io.save(file_of(folder, updated.date), updated.encode()) }
+
+fn file_of(folder: Path, date: time.Date) -> Path { "{folder}/{file_name(date)}" }
+
+pub fn file_name(date: time.Date) -> Text { "{date}.day" }
