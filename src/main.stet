@@ -2,7 +2,9 @@
 import cli
 import io
 import system
+import time
 import ./batch
+import ./buckets { Tier }
 import ./day
 import ./report
 import ./store
@@ -12,8 +14,20 @@ data Options { store: cli.File, command: Command }
 
 type Command =
   | add(file: cli.File?)  // store CSV rows of sensor,time,temperature from FILE or standard input
+  | history(sensor: Text, History)  // print a sensor's readings and summaries, oldest first
+
+data History {
+  from: time.Date?,     // the first day
+  to: time.Date?,       // the last day
+  by: Tier = :reading,  // the finest detail to show
+} where is_in_order(from, to), "--from is after --to"
+
+fn is_in_order(from: time.Date?, to: time.Date?) -> Bool {
+  if from is some(first) and to is some(last) { first <= last } else { true }
+}
 
 Options is cli.Cli { store as "STORE", command as "COMMAND" }
+History is cli.Cli { from as "--from DATE", to as "--to DATE", by as "--by" }
 
 const exit_refused: u8 = 1
 const exit_failed: u8 = 3
@@ -24,10 +38,22 @@ fn add(folder: Path, file: Path?) {
   io.write_stdout(report.acknowledgment(added, readings.size))
 }
 
+fn history(folder: Path, sensor: Str, query: History) {
+  var table = report.Table.new()
+  store.each_day(folder, store.Period { from: query.from, to: query.to }, stored => {
+    shown = stored.buckets_of(sensor).folded(query.by)
+    for bucket in shown.in_order() { table.add(sensor, stored.date, shown.tier, bucket) }
+  })
+
+  // Printing waits until the store is unlocked, so that a pager can't hold up new readings.
+  io.write_stdout(table.take_text())
+}
+
 fn run(options: Options) {
   folder = options.store.path()
   match options.command {
     :add(file) => add(folder, file?.path())
+    :history(sensor, query) => history(folder, sensor, query)
   }
 }
 

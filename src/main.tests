@@ -21,6 +21,10 @@ fn silo(command: Str, input: Str = "") -> Text {
   outcome.stdout
 }
 
+const header = "sensor,span,start,count,sum,min,max,mean\n"
+
+fn table(rows: [Str]) -> Text { header + rows.map(row => "{row}\n").join("") }
+
 test "add acknowledges new readings and repeats" with scenarios {
   with_tool(() => {
     expect silo("add in") == "added 5 readings, 0 already stored\n"
@@ -65,5 +69,43 @@ test "a wrong command line or a missing input is reported" with scenarios {
     expect run_command("db add x")
       == CommandResult { exit_code: 3, stderr: "silo: \"x\": no such file or folder\n" }
     expect run_command("--help").stdout.contains("usage")
+  })
+}
+
+test "history shows a sensor by reading, hour or day" with scenarios {
+  with_tool(() => {
+    _ = silo("add in")
+    expect silo("history b") == table(["b,reading,2027-01-01T09:00:00Z,1,30,30,30,30"])
+    expect silo("history a --by hour --to 2027-01-01") == table([
+      "a,hour,2027-01-01T08:00:00Z,2,55.5,20,35.5,27.75",
+      "a,hour,2027-01-01T09:00:00Z,1,21,21,21,21",
+    ])
+    expect silo("history a --by day") == table([
+      "a,day,2027-01-01T00:00:00Z,3,76.5,20,35.5,25.5",
+      "a,day,2027-01-02T00:00:00Z,1,-1.25,-1.25,-1.25,-1.25",
+    ])
+    expect silo("history b --from 2027-01-02") == header
+    expect silo("history nobody") == header
+  })
+}
+
+test "odd names and the ends of the calendar come back as they were sent" with scenarios {
+  with_tool(() => {
+    _ = silo(
+      "add",
+      "\"../ü, 2\",9999-12-31T23:59:59.999999Z,0\n\"../ü, 2\",0000-01-01T00:00:00Z,100\n",
+    )
+    expect silo("history '../ü, 2'") == table([
+      `"../ü, 2",reading,0000-01-01T00:00:00Z,1,100,100,100,100`,
+      `"../ü, 2",reading,9999-12-31T23:59:59.999999Z,1,0,0,0,0`,
+    ])
+  })
+}
+
+test "a mistyped store or period isn't taken for an empty history" with scenarios {
+  with_tool(() => {
+    expect run_command("db history a")
+      == CommandResult { exit_code: 3, stderr: "silo: \"db/\": no such file or folder\n" }
+    expect run_command("db history a --from 2027-01-02 --to 2027-01-01").exit_code == 2
   })
 }

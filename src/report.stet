@@ -1,6 +1,35 @@
 // What the commands print.
+import csv
 import time
-import ./buckets { Offset }
+import ./buckets { Bucket, Offset, Tier }
+import ./summary { Degrees }
+
+// CSV with a row for each bucket.
+pub type Table { rows: csv.Writer }
+
+pub fn Table.new() -> Table {
+  var rows = csv.Writer.for_programs(',', line_ending: :lf)
+  rows.write_row(["sensor", "span", "start", "count", "sum", "min", "max", "mean"])
+  Table { rows }
+}
+
+pub fn Table.add(edit self, sensor: Str, date: time.Date, tier: Tier, bucket: Bucket) {
+  totals = bucket.summary
+  @rows.write_row([
+    sensor,
+    tier.name,
+    timestamp(date, bucket.start),
+    "{totals.count}",
+    degrees(totals.sum),
+    degrees(totals.min),
+    degrees(totals.max),
+    degrees(totals.mean()),
+  ])
+}
+
+pub fn Table.take_text(edit self) -> Text { @rows.take_text() }
+
+fn degrees(value: Degrees) -> Text { value.text().without_trailing_zeros() }
 
 // RFC 3339 in UTC, with a fraction only if the time has one.
 pub fn timestamp(date: time.Date, at: Offset) -> Text {

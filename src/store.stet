@@ -27,6 +27,24 @@ pub fn add(folder: Path, readings: Batch) -> Int {
   added
 }
 
+// Both ends are included, and one that's none is open.
+pub data Period { from: time.Date?, to: time.Date? }
+
+fn Period.has(self, date: time.Date) -> Bool { (@from else date) <= date <= (@to else date) }
+
+// Visits the stored days of a period in order, one in memory at a time.
+pub fn each_day(folder: Path, period: Period, visit: fn(Day) fails day.Damaged) {
+  _lock = io.lock("{folder}/", shared: true)
+  for date in stored_dates(folder) {
+    if period.has(date) { visit(load(folder, date)) }
+  }
+}
+
+// Other names are left alone, such as the temporary file of a save that was killed.
+fn stored_dates(folder: Path) -> List<time.Date> {
+  io.list_names(folder).filter_map(name => time.Date.parse(try name.strip_suffix(".day")))
+}
+
 fn load(folder: Path, date: time.Date) -> Day { day.decode(io.read(file_of(folder, date)), date) }
 
 fn save(folder: Path, updated: Day) { io.save(file_of(folder, updated.date), updated.encode()) }
