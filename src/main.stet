@@ -7,6 +7,7 @@ import ./batch
 import ./buckets { Tier }
 import ./day
 import ./report
+import ./retention { Days, Retention }
 import ./store
 
 // Keeps grain silo temperatures in the folder STORE, and folds the older ones into summaries.
@@ -14,7 +15,14 @@ data Options { store: cli.File, command: Command }
 
 type Command =
   | add(file: cli.File?)  // store CSV rows of sensor,time,temperature from FILE or standard input
+  | rollup(Rollup)  // fold older readings into hours, and older hours into days
   | history(sensor: Text, History)  // print a sensor's readings and summaries, oldest first
+
+data Rollup {
+  raw_days: Days = 7,      // how many days before today keep their readings
+  hourly_days: Days = 90,  // how many days before today keep their hours
+  today: time.Date?,       // the day to count back from, in place of the clock's
+} where raw_days <= hourly_days, "--raw-days is more than --hourly-days"
 
 data History {
   from: time.Date?,     // the first day
@@ -27,6 +35,7 @@ fn is_in_order(from: time.Date?, to: time.Date?) -> Bool {
 }
 
 Options is cli.Cli { store as "STORE", command as "COMMAND" }
+Rollup is cli.Cli { today as "--today DATE" }
 History is cli.Cli { from as "--from DATE", to as "--to DATE", by as "--by" }
 
 const exit_refused: u8 = 1
@@ -36,6 +45,12 @@ fn add(folder: Path, file: Path?) {
   readings = batch.parse(io.reader_or_stdin(file).read_all())
   added = store.add(folder, readings)
   io.write_stdout(report.acknowledgment(added, readings.size))
+}
+
+fn rollup(folder: Path, settings: Rollup) {
+  keep = Retention { raw_days: settings.raw_days, hourly_days: settings.hourly_days }
+  folded = store.roll_up(folder, keep, settings.today else time.date(Clock.now()))
+  io.write_stdout(report.rollup(folded))
 }
 
 fn history(folder: Path, sensor: Str, query: History) {
@@ -53,6 +68,7 @@ fn run(options: Options) {
   folder = options.store.path()
   match options.command {
     :add(file) => add(folder, file?.path())
+    :rollup(settings) => rollup(folder, settings)
     :history(sensor, query) => history(folder, sensor, query)
   }
 }

@@ -109,3 +109,50 @@ test "a mistyped store or period isn't taken for an empty history" with scenario
     expect run_command("db history a --from 2027-01-02 --to 2027-01-01").exit_code == 2
   })
 }
+
+test "a day is raw for 7 more days, hourly for 90, and then daily" with scenarios {
+  with_tool(() => {
+    _ = silo("add in")
+    expect silo("rollup --today 2027-01-08")
+      == "folded 0 days into hourly summaries and 0 into daily ones\n"
+    expect silo("rollup --today 2027-01-09")
+      == "folded 1 day into hourly summaries and 0 into daily ones\n"
+    expect silo("history a") == table([
+      "a,hour,2027-01-01T08:00:00Z,2,55.5,20,35.5,27.75",
+      "a,hour,2027-01-01T09:00:00Z,1,21,21,21,21",
+      "a,reading,2027-01-02T00:00:00Z,1,-1.25,-1.25,-1.25,-1.25",
+    ])
+    expect silo("rollup --today 2027-04-02")
+      == "folded 1 day into hourly summaries and 1 into daily ones\n"
+
+    // A clock that goes back can't unfold anything.
+    expect silo("rollup --today 2027-01-10")
+      == "folded 0 days into hourly summaries and 0 into daily ones\n"
+    expect silo("history a") == table([
+      "a,day,2027-01-01T00:00:00Z,3,76.5,20,35.5,25.5",
+      "a,hour,2027-01-02T00:00:00Z,1,-1.25,-1.25,-1.25,-1.25",
+    ])
+  })
+}
+
+test "after a rollup, a late reading joins its hour or day, and a repeat doesn't" with scenarios {
+  with_tool(() => {
+    _ = silo("add in")
+    _ = silo("rollup --today 2027-01-03 --raw-days 0 --hourly-days 1")
+    late = "a,2027-01-01T03:00:00Z,43.5\na,2027-01-02T00:59:59Z,2.25\n"
+    expect silo("add", two_days + late) == "added 2 readings, 5 already stored\n"
+    expect silo("history a") == table([
+      "a,day,2027-01-01T00:00:00Z,4,120,20,43.5,30",
+      "a,hour,2027-01-02T00:00:00Z,2,1,-1.25,2.25,0.5",
+    ])
+  })
+}
+
+test "a rollup goes by the clock, and leaves today alone" with scenarios {
+  with_tool(() => {
+    _ = silo("add", "a,{Clock.now()},20\na,{Clock.now() - 24h},21\n")
+    expect run_command("db rollup --hourly-days 0").exit_code == 2
+    expect silo("rollup --raw-days 0 --hourly-days 0")
+      == "folded 0 days into hourly summaries and 1 into daily ones\n"
+  })
+}

@@ -2,6 +2,7 @@
 import csv
 import time
 import ./buckets { Bucket, Offset, Tier }
+import ./store
 import ./summary { Degrees }
 
 // CSV with a row for each bucket.
@@ -38,4 +39,9 @@ pub fn timestamp(date: time.Date, at: Offset) -> Text {
 
 pub fn acknowledgment(added: Int, sent: Int) -> Text {
   "added {added.with_noun("reading", "readings")}, {sent - added} already stored\n"
+}
+
+pub fn rollup(folded: store.Folded) -> Text {
+  into_hours = folded.into_hours.with_noun("day", "days")
+  "folded {into_hours} into hourly summaries and {folded.into_days} into daily ones\n"
 }

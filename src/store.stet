@@ -6,6 +6,7 @@ import io
 import time
 import ./batch { Batch }
 import ./day { Day }
+import ./retention { Retention }
 
 // Returns how many of the readings were new, once they're all safe from a kill or a power cut. If
 // it's stopped, some days may have theirs and others not, and adding the batch again finishes it.
@@ -25,6 +26,27 @@ pub fn add(folder: Path, readings: Batch) -> Int {
   // before its rename was synced, and this run is about to acknowledge them.
   for updated in days { save(folder, updated) }
   added
+}
+
+// How many days a rollup has folded into each tier.
+pub data Folded { into_hours: Int = 0, into_days: Int = 0 }
+
+// One save both writes a day's summaries and discards what they replace.
+pub fn roll_up(folder: Path, keep: Retention, today: time.Date) -> Folded {
+  _lock = io.lock("{folder}/")
+  var folded = Folded {}
+  for date in stored_dates(folder) {
+    tier = keep.tier_for(date, today)
+    if tier == :reading { continue }
+    stored = load(folder, date)
+    if not stored.tier.is_finer_than(tier) { continue }
+    save(folder, stored.folded(tier))
+    if tier == :hour { folded.into_hours += 1 } else { folded.into_days += 1 }
+  }
+
+  // A day that was skipped may have been folded by a run that was killed before its last sync.
+  io.sync(folder)
+  folded
 }
 
 // Both ends are included, and one that's none is open.
