@@ -49,7 +49,25 @@ pub fn Buckets.add(edit self, sample: Sample) {
 }
 
 pub fn Buckets.in_order(self) -> List<Bucket> {
+  claim every bucket in result { @by_start.get(bucket.start) == bucket.summary }
+  claim every start, summary in @by_start { result.has(Bucket { start, summary }) }
+
   @by_start.map((start, summary) => Bucket { start, summary }).sorted_by(bucket => bucket.start)
+}
+
+// The buckets that had a reading above the limit, in order.
+pub fn Buckets.hot_spots(self, limit: Temperature) -> List<Bucket> {
+  claim every samples: [Sample] {
+    if @describes(samples) {
+      every start: Offset {
+        result.any(bucket => bucket.start == start) == samples.any(
+          sample => sample.temperature > limit and @tier.bucket_start(sample.at) == start
+        )
+      }
+    }
+  }
+
+  @in_order().filter(bucket => bucket.summary.is_above(limit))
 }
 
 // Whether the sample's temperature is within the range of the bucket for its time.

@@ -9,6 +9,7 @@ import ./day
 import ./report
 import ./retention { Days, Retention }
 import ./store
+import ./summary { Temperature }
 
 // Keeps grain silo temperatures in the folder STORE, and folds the older ones into summaries.
 data Options { store: cli.File, command: Command }
@@ -17,6 +18,7 @@ type Command =
   | add(file: cli.File?)  // store CSV rows of sensor,time,temperature from FILE or standard input
   | rollup(Rollup)  // fold older readings into hours, and older hours into days
   | history(sensor: Text, History)  // print a sensor's readings and summaries, oldest first
+  | hot_spots(HotSpots)  // print each day on which a sensor ran above a temperature
 
 data Rollup {
   raw_days: Days = 7,      // how many days before today keep their readings
@@ -30,12 +32,24 @@ data History {
   by: Tier = :reading,  // the finest detail to show
 } where is_in_order(from, to), "--from is after --to"
 
+data HotSpots {
+  above: Temperature,  // in degrees Celsius
+  from: time.Date?,    // the first day
+  to: time.Date?,      // the last day
+  by: Tier = :day,     // the finest detail to show
+} where is_in_order(from, to), "--from is after --to"
+
 fn is_in_order(from: time.Date?, to: time.Date?) -> Bool {
   if from is some(first) and to is some(last) { first <= last } else { true }
 }
 
 Options is cli.Cli { store as "STORE", command as "COMMAND" }
 Rollup is cli.Cli { today as "--today DATE" }
+
+HotSpots is cli.Cli {
+  above as "--above DEGREES", from as "--from DATE", to as "--to DATE", by as "--by"
+}
+
 History is cli.Cli { from as "--from DATE", to as "--to DATE", by as "--by" }
 
 const exit_refused: u8 = 1
@@ -64,12 +78,27 @@ fn history(folder: Path, sensor: Str, query: History) {
   io.write_stdout(table.take_text())
 }
 
+fn hot_spots(folder: Path, query: HotSpots) {
+  var table = report.Table.new()
+  store.each_day(folder, store.Period { from: query.from, to: query.to }, stored => {
+    for sensor in stored.sensors() {
+      shown = stored.buckets_of(sensor).folded(query.by)
+      for bucket in shown.hot_spots(query.above) {
+        table.add(sensor, stored.date, shown.tier, bucket)
+      }
+    }
+  })
+
+  io.write_stdout(table.take_text())
+}
+
 fn run(options: Options) {
   folder = options.store.path()
   match options.command {
     :add(file) => add(folder, file?.path())
     :rollup(settings) => rollup(folder, settings)
     :history(sensor, query) => history(folder, sensor, query)
+    :hot_spots(query) => hot_spots(folder, query)
   }
 }
 

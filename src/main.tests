@@ -156,3 +156,28 @@ test "a rollup goes by the clock, and leaves today alone" with scenarios {
       == "folded 0 days into hourly summaries and 1 into daily ones\n"
   })
 }
+
+test "a day with a hot spot is reported in every tier" with scenarios {
+  with_tool(() => {
+    _ = silo("add in")
+    _ = silo("rollup --today {each("2027-01-02", "2027-02-01", "2028-01-01")}")
+    hot_a = "a,day,2027-01-01T00:00:00Z,3,76.5,20,35.5,25.5"
+    expect silo("hot-spots --above 29.9999")
+      == table([hot_a, "b,day,2027-01-01T00:00:00Z,1,30,30,30,30"])
+    expect silo("hot-spots --above 30") == table([hot_a])
+    expect silo("hot-spots --above 35.5") == header
+    expect silo("hot-spots --above -2 --from 2027-01-02")
+      == table(["a,day,2027-01-02T00:00:00Z,1,-1.25,-1.25,-1.25,-1.25"])
+  })
+}
+
+test "a hot spot can be narrowed down as far as its tier allows" with scenarios {
+  with_tool(() => {
+    _ = silo("add in")
+    expect silo("hot-spots --above 30 --by reading")
+      == table(["a,reading,2027-01-01T08:40:00Z,1,35.5,35.5,35.5,35.5"])
+    _ = silo("rollup --today 2027-02-01")
+    expect silo("hot-spots --above 30 --by reading")
+      == table(["a,hour,2027-01-01T08:00:00Z,2,55.5,20,35.5,27.75"])
+  })
+}
