@@ -1,5 +1,8 @@
 // These tests run the real main on a simulated machine.
-import server/scenarios { CommandResult, read_file, read_file_bytes, run_command, write_file }
+import server/scenarios {
+  CommandResult, check_all_or_nothing, check_concurrent, power_loss, read_file, read_file_bytes,
+  run_command, write_file,
+}
 
 const two_days = """
   a,2027-01-01T08:10:00Z,20
@@ -179,5 +182,90 @@ test "a hot spot can be narrowed down as far as its tier allows" with scenarios 
     _ = silo("rollup --today 2027-02-01")
     expect silo("hot-spots --above 30 --by reading")
       == table(["a,hour,2027-01-01T08:00:00Z,2,55.5,20,35.5,27.75"])
+  })
+}
+
+// Every reading is above absolute zero, so these print the whole store.
+const totals = "hot-spots --above -273.15"
+const details = "hot-spots --above -273.15 --by reading"
+
+// With these, the first of `two_days` stays raw, is folded into hours, or is folded into a day.
+const rollups: List<Text> = [
+  "rollup --today 2027-01-02",
+  "rollup --today 2027-01-09",
+  "rollup --today 2027-04-02",
+]
+
+test "whatever fails, an add to one day happens once or not at all" with scenarios {
+  with_tool(() => {
+    _ = silo("add in")
+    _ = silo(each(rollups))
+    late = "a,2027-01-01T08:20:00Z,50\nc,2027-01-01T08:20:00Z,7\n"
+    check_all_or_nothing("db add", input: late, reads: ["db {details}"])
+  })
+}
+
+test "whatever fails, a day is rolled up once or not at all" with scenarios {
+  with_tool(() => {
+    _ = silo("add in")
+    check_all_or_nothing("db rollup --today 2027-01-09", reads: ["db {details}"])
+  })
+}
+
+test "whatever stops a rollup of several days, no total changes" with scenarios {
+  with_tool(() => {
+    _ = silo("add in")
+    _ = silo(each(rollups[..2]))
+    before = silo(totals)
+    _ = simulate(() => run_command("db {rollups[2]}"))
+    expect silo(totals) == before
+
+    _ = silo(rollups[2])
+    power_loss()
+    expect silo(details) == table([
+      "a,day,2027-01-01T00:00:00Z,3,76.5,20,35.5,25.5",
+      "b,day,2027-01-01T00:00:00Z,1,30,30,30,30",
+      "a,hour,2027-01-02T00:00:00Z,1,-1.25,-1.25,-1.25,-1.25",
+    ])
+  })
+}
+
+test "whatever stops the first add, sending it again counts each reading once" with scenarios {
+  expected = table([
+    "a,day,2027-01-01T00:00:00Z,3,76.5,20,35.5,25.5",
+    "b,day,2027-01-01T00:00:00Z,1,30,30,30,30",
+    "a,day,2027-01-02T00:00:00Z,1,-1.25,-1.25,-1.25,-1.25",
+  ])
+  rolls_up_between = each(false, true)
+  with_tool(() => {
+    first = simulate(() => run_command("db add in"))
+    if first.stdout.starts_with("added") {
+      power_loss()
+      expect silo(totals) == expected
+    }
+
+    // This fails if the first add didn't get as far as making the folder.
+    if rolls_up_between { _ = run_command("db {rollups[2]}") }
+    _ = silo("add in")
+    power_loss()
+    expect silo(totals) == expected
+  })
+}
+
+table Concurrent | arguments: Str {
+  add_late       | "db add late"
+  add_overlap    | "db add overlap"
+  rollup         | "db rollup --today 2027-04-02"
+  query          | "db hot-spots --above 0 --by reading"
+}
+
+test "two commands at once act as if one ran after the other" with scenarios {
+  first = each(Concurrent.all)
+  second = each(Concurrent.all)
+  with_tool(() => {
+    _ = silo("add in")
+    write_file("late", "a,2027-01-01T08:20:00Z,50\na,2027-01-02T08:20:00Z,51\n")
+    write_file("overlap", "a,2027-01-01T08:20:00Z,50\nb,2027-01-02T08:20:00Z,52\n")
+    check_concurrent(first.arguments, second.arguments, reads: ["db {details}"])
   })
 }
