@@ -52,6 +52,8 @@ HotSpots is cli.Cli {
 
 History is cli.Cli { from as "--from DATE", to as "--to DATE", by as "--by" }
 
+data DaysLeftOut { damaged: List<time.Date> }
+
 const exit_refused: u8 = 1
 const exit_failed: u8 = 3
 
@@ -64,23 +66,22 @@ fn add(folder: Path, file: Path?) {
 fn rollup(folder: Path, settings: Rollup) {
   keep = Retention { raw_days: settings.raw_days, hourly_days: settings.hourly_days }
   folded = store.roll_up(folder, keep, settings.today else time.date(Clock.now()))
-  io.write_stdout(report.rollup(folded))
+  print_outcome(report.rollup(folded), folded.damaged)
 }
 
 fn history(folder: Path, sensor: Str, query: History) {
   var table = report.Table.new()
-  store.each_day(folder, store.Period { from: query.from, to: query.to }, stored => {
+  damaged = store.each_day(folder, store.Period { from: query.from, to: query.to }, stored => {
     shown = stored.buckets_of(sensor).folded(query.by)
     for bucket in shown.in_order() { table.add(sensor, stored.date, shown.tier, bucket) }
   })
 
-  // Printing waits until the store is unlocked, so that a pager can't hold up new readings.
-  io.write_stdout(table.take_text())
+  print_outcome(table.take_text(), damaged)
 }
 
 fn hot_spots(folder: Path, query: HotSpots) {
   var table = report.Table.new()
-  store.each_day(folder, store.Period { from: query.from, to: query.to }, stored => {
+  damaged = store.each_day(folder, store.Period { from: query.from, to: query.to }, stored => {
     for sensor in stored.sensors() {
       shown = stored.buckets_of(sensor).folded(query.by)
       for bucket in shown.hot_spots(query.above) {
@@ -89,7 +90,13 @@ fn hot_spots(folder: Path, query: HotSpots) {
     }
   })
 
-  io.write_stdout(table.take_text())
+  print_outcome(table.take_text(), damaged)
+}
+
+// This comes after the store is unlocked, so that a pager can't hold up new readings.
+fn print_outcome(output: Str, damaged: [time.Date]) {
+  io.write_stdout(output)
+  if not damaged.is_empty() { fail DaysLeftOut { damaged } }
 }
 
 fn run(options: Options) {
@@ -119,7 +126,12 @@ fn main() -> u8 {
           "nothing was added: {conflict.sensor} has another temperature at {taken}",
         )
       }
-      day.Damaged(damaged) => complain(exit_failed, "{store.file_name(damaged.date)} is damaged")
+      day.Damaged(damaged) =>
+        complain(exit_failed, "nothing was added: {store.file_name(damaged.date)} is damaged")
+      DaysLeftOut(days) => {
+        names = days.damaged.map(store.file_name).join(", ")
+        complain(exit_failed, "these files are damaged, and were left out: {names}")
+      }
       io.Error(error) => complain(exit_failed, "{error}")
     }
   }

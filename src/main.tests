@@ -60,8 +60,11 @@ test "add doesn't write over a damaged day" with scenarios {
   with_tool(() => {
     _ = silo("add in")
     write_file("db/2027-01-02.day", "junk")
-    expect run_command("db add in")
-      == CommandResult { exit_code: 3, stderr: "silo: 2027-01-02.day is damaged\n" }
+    expect run_command("db add in") == CommandResult {
+      exit_code: 3,
+      stderr: "silo: nothing was added: 2027-01-02.day is damaged\n",
+    }
+
     expect read_file("db/2027-01-02.day") == "junk"
   })
 }
@@ -182,6 +185,26 @@ test "a hot spot can be narrowed down as far as its tier allows" with scenarios 
     _ = silo("rollup --today 2027-02-01")
     expect silo("hot-spots --above 30 --by reading")
       == table(["a,hour,2027-01-01T08:00:00Z,2,55.5,20,35.5,27.75"])
+  })
+}
+
+test "a rollup or a query names a damaged day, and does the others" with scenarios {
+  with_tool(() => {
+    _ = silo("add in")
+    write_file("db/2027-01-01.day", "junk")
+    stderr = "silo: these files are damaged, and were left out: 2027-01-01.day\n"
+    expect run_command("db rollup --today 2028-01-01") == CommandResult {
+      exit_code: 3,
+      stdout: "folded 0 days into hourly summaries and 1 into daily ones\n",
+      stderr,
+    }
+
+    expect read_file("db/2027-01-01.day") == "junk"
+
+    stdout = table(["a,day,2027-01-02T00:00:00Z,1,-1.25,-1.25,-1.25,-1.25"])
+    query = each("history a", "hot-spots --above -5")
+    expect run_command("db {query}") == CommandResult { exit_code: 3, stdout, stderr }
+    expect silo("{query} --from 2027-01-02") == stdout
   })
 }
 

@@ -5,6 +5,7 @@
 import io
 import time
 import ./batch { Batch }
+import ./buckets { Tier }
 import ./day { Day }
 import ./retention { Retention }
 
@@ -28,19 +29,21 @@ pub fn add(folder: Path, readings: Batch) -> Int {
   added
 }
 
-// How many days a rollup has folded into each tier.
-pub data Folded { into_hours: Int = 0, into_days: Int = 0 }
+// How many days a rollup has folded into each tier, and which it had to leave as they were.
+pub data Folded { into_hours: Int = 0, into_days: Int = 0, damaged: List<time.Date> = [] }
 
-// One save both writes a day's summaries and discards what they replace.
 pub fn roll_up(folder: Path, keep: Retention, today: time.Date) -> Folded {
   _lock = io.lock("{folder}/")
   var folded = Folded {}
   for date in stored_dates(folder) {
     tier = keep.tier_for(date, today)
     if tier == :reading { continue }
-    stored = load(folder, date)
-    if not stored.tier.is_finer_than(tier) { continue }
-    save(folder, stored.folded(tier))
+    changed = fold_day(folder, date, tier) catch day.Damaged(_) {
+      folded.damaged.push(date)
+      continue
+    }
+
+    if not changed { continue }
     if tier == :hour { folded.into_hours += 1 } else { folded.into_days += 1 }
   }
 
@@ -49,17 +52,31 @@ pub fn roll_up(folder: Path, keep: Retention, today: time.Date) -> Folded {
   folded
 }
 
+// Returns false if the day was already folded that far. One save both writes the summaries and
+// discards what they replace.
+fn fold_day(folder: Path, date: time.Date, tier: Tier) -> Bool {
+  stored = load(folder, date)
+  if not stored.tier.is_finer_than(tier) { return false }
+  save(folder, stored.folded(tier))
+  true
+}
+
 // Both ends are included, and one that's none is open.
 pub data Period { from: time.Date?, to: time.Date? }
 
 fn Period.has(self, date: time.Date) -> Bool { (@from else date) <= date <= (@to else date) }
 
-// Visits the stored days of a period in order, one in memory at a time.
-pub fn each_day(folder: Path, period: Period, visit: fn(Day) fails day.Damaged) {
+// Visits the stored days of a period in order, one in memory at a time. Returns the damaged ones,
+// which it passes over so that one bad file can't hide the hot spots of every other day.
+pub fn each_day(folder: Path, period: Period, visit: fn(Day) fails day.Damaged) -> List<time.Date> {
   _lock = io.lock("{folder}/", shared: true)
+  var damaged = List<time.Date>()
   for date in stored_dates(folder) {
-    if period.has(date) { visit(load(folder, date)) }
+    if not period.has(date) { continue }
+    visit(load(folder, date)) catch day.Damaged(_) { damaged.push(date) }
   }
+
+  damaged
 }
 
 // Other names are left alone, such as the temporary file of a save that was killed.
