@@ -54,10 +54,17 @@ History is cli.Cli { from as "--from DATE", to as "--to DATE", by as "--by" }
 
 data DaysLeftOut { damaged: List<time.Date> }
 
+// No command removes a file or changes one in place, and every save is synced.
+claim never uses files except [files.read, io.make_folders, io.lock, io.save, io.sync]
+claim before io.save(_, _, durable) { durable }
+
 const exit_refused: u8 = 1
 const exit_failed: u8 = 3
 
 fn add(folder: Path, file: Path?) {
+  // The acknowledgment is only printed once the store has taken the readings.
+  claim before io.write_stdout(_) { store.add returned _ }
+
   readings = batch.parse(io.reader_or_stdin(file).read_all())
   added = store.add(folder, readings)
   io.write_stdout(report.acknowledgment(added, readings.size))

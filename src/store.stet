@@ -12,6 +12,12 @@ import ./retention { Retention }
 // Returns how many of the readings were new, once they're all safe from a kill or a power cut. If
 // it's stopped, some days may have theirs and others not, and adding the batch again finishes it.
 pub fn add(folder: Path, readings: Batch) -> Int {
+  claim if succeeds {
+    save.calls.size == readings.by_date.size and io.save never failed
+  }
+
+  claim before save(_, _) { Day.record never failed }
+
   io.make_folders(folder)
   _lock = io.lock("{folder}/")
 
