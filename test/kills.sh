@@ -1,0 +1,68 @@
+#!/bin/sh
+# Kills the built program, $PROGRAM, in the middle of adding and rolling up 800,000 readings, and
+# compares each sensor's days with totals that awk works out. It starts in an empty folder.
+set -eu
+
+# 200 sensors report about every ten minutes for 28 days. Whole degrees keep awk's sums exact.
+awk 'BEGIN {
+  for (day = 1; day <= 28; day++) for (minute = 0; minute < 1440; minute += 10)
+    for (sensor = 0; sensor < 200; sensor++)
+      printf "s%03d,2020-02-%02dT%02d:%02d:%02dZ,%d\n",
+        sensor, day, minute / 60, minute % 60, rand() * 5, rand() * rand() * 70 - 10
+}' > readings.csv
+
+awk -F, '{
+  key = $1 ",day," substr($2, 1, 10) "T00:00:00Z"
+  if (!(key in count) || $3 < low[key]) low[key] = $3
+  if (!(key in count) || $3 > high[key]) high[key] = $3
+  count[key]++
+  sum[key] += $3
+} END {
+  for (key in count) print key "," count[key] "," sum[key] "," low[key] "," high[key]
+}' readings.csv | sort > expected
+
+check_totals() {
+  "$PROGRAM" db hot-spots --above -273.15 > table
+  tail -n +2 table | cut -d, -f1-7 | sort | cmp - expected
+}
+
+# Kills a command as soon as it has replaced or made the given day's file, unless it ends first.
+kill_after_day() {
+  file=db/2020-02-$1.day
+  shift
+  before=$(ls -i "$file" 2> /dev/null || true)
+  "$PROGRAM" db "$@" > printed 2>&1 &
+  pid=$!
+  while [ ! -s printed ] && [ "$(ls -i "$file" 2> /dev/null || true)" = "$before" ]; do
+    kill -0 "$pid" 2> /dev/null || break
+  done
+  kill -9 "$pid" 2> /dev/null || true
+  code=0
+  wait "$pid" 2> /dev/null || code=$?
+  [ "$code" = 137 ] || [ "$code" = 0 ] || { cat printed; exit 1; }
+  echo "$1 ended with $code"
+  rm printed
+}
+
+kill_after_day 03 add readings.csv
+"$PROGRAM" db add readings.csv
+check_totals
+raw_bytes=$(cat db/*.day | wc -c)
+
+for day in 02 09 16; do
+  kill_after_day "$day" rollup --today 2020-04-01
+  check_totals
+done
+
+for day in 02 09 16; do
+  kill_after_day "$day" rollup --today 2021-01-01
+  check_totals
+done
+
+"$PROGRAM" db rollup --today 2021-01-01
+[ "$("$PROGRAM" db add readings.csv)" = 'added 0 readings, 806400 already stored' ]
+check_totals
+
+# Only the times are left of the readings, and no killed save has left a file behind.
+[ "$(cat db/*.day | wc -c)" -lt $((raw_bytes / 2)) ]
+[ "$(ls -A db | wc -l)" -eq 28 ]
