@@ -15,10 +15,11 @@ import ./summary { Temperature }
 data Options { store: cli.File, command: Command }
 
 type Command =
-  | add(file: cli.File?)  // store CSV rows of sensor,time,temperature from FILE or standard input
-  | rollup(Rollup)  // fold older readings into hours, and older hours into days
+  // store CSV rows of sensor,time,temperature from FILE or standard input
+  | add(file: cli.FileOrDash?)
+  | rollup(Rollup)                  // fold older readings into hours, and older hours into days
   | history(sensor: Text, History)  // print a sensor's readings and summaries, oldest first
-  | hot_spots(HotSpots)  // print each day on which a sensor ran above a temperature
+  | hot_spots(HotSpots)             // print each day on which a sensor ran above a temperature
 
 data Rollup {
   raw_days: Days = 7,      // how many days before today keep their readings

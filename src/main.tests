@@ -34,6 +34,10 @@ test "add acknowledges new readings and repeats" with scenarios {
     expect silo("add", two_days + "b,2027-01-01T09:00:01Z,30\n")
       == "added 1 reading, 5 already stored\n"
     expect silo("add", "") == "added 0 readings, 0 already stored\n"
+    expect silo("add -", two_days) == "added 0 readings, 5 already stored\n"
+
+    many = List.filled_by(1000, sensor => "{sensor},2027-01-01T00:00:00Z,20\n").join("")
+    expect silo("add", many) == "added 1000 readings, 0 already stored\n"
   })
 }
 
@@ -105,6 +109,16 @@ test "odd names and the ends of the calendar come back as they were sent" with s
       `"../ü, 2",reading,0000-01-01T00:00:00Z,1,100,100,100,100`,
       `"../ü, 2",reading,9999-12-31T23:59:59.999999Z,1,0,0,0,0`,
     ])
+  })
+}
+
+test "a stray copy of a day's file isn't counted" with scenarios {
+  with_tool(() => {
+    _ = silo("add in")
+    before = silo("history a")
+    name = each("2027-01-01.day.bak", "2027-1-1.day", "20270101.day", "+2027-01-01.day")
+    write_file("db/{name}", read_file_bytes("db/2027-01-01.day") else panic("it was just added"))
+    expect silo("history a") == before
   })
 }
 

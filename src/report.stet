@@ -37,8 +37,9 @@ pub fn timestamp(date: time.Date, at: Offset) -> Text {
   "{time.Timestamp.of(date.start_of_day() + 1us * at)}"
 }
 
+// Scripts read this line, so its numbers have no commas.
 pub fn acknowledgment(added: Int, sent: Int) -> Text {
-  "added {added.with_noun("reading", "readings")}, {sent - added} already stored\n"
+  "added {added} {if added == 1 { "reading" } else { "readings" }}, {sent - added} already stored\n"
 }
 
 pub fn rollup(folded: store.Folded) -> Text {
