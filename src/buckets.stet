@@ -114,8 +114,9 @@ pub fn Buckets.folded(self, tier: Tier) -> Buckets {
       if @describes(samples) { coarser.describes(in_buckets(samples, @tier, starts[..i])) }
     }
 
-    spec before = coarser
     coarser.merge_in(entry.key, entry.value)
+
+    // This bucket's samples all fall in one coarser bucket, and none of them was counted before.
     prove every samples: [Sample] {
       if @describes(samples) {
         coarser.describes(in_buckets(samples, @tier, starts[..i + 1]))
@@ -133,6 +134,7 @@ pub fn Buckets.folded(self, tier: Tier) -> Buckets {
     }
   }
 
+  // Every bucket has been merged in, so no sample is left out.
   prove every samples: [Sample] {
     if @describes(samples) { coarser.describes(samples) }
   } by {
@@ -196,26 +198,11 @@ proof fn order_is_ignored(buckets: Buckets, a: [Sample], b: [Sample]) {
       temperatures(in_bucket(a, buckets.tier, start)),
       temperatures(in_bucket(b, buckets.tier, start)),
     )
-  } by {
-    permutation_filter(a, b, sample => buckets.tier.bucket_start(sample.at) == start)
-    permutation_map(
-      in_bucket(a, buckets.tier, start),
-      in_bucket(b, buckets.tier, start),
-      sample => sample.temperature,
-    )
   }
 
   prove every start: Offset {
     if buckets.by_start.get(start) is some(summary) {
       summary.describes(temperatures(in_bucket(b, buckets.tier, start)))
-    }
-  } by {
-    if buckets.by_start.get(start) is some(held) {
-      summary_ignores_order(
-        held,
-        temperatures(in_bucket(a, buckets.tier, start)),
-        temperatures(in_bucket(b, buckets.tier, start)),
-      )
     }
   }
 }
@@ -223,12 +210,4 @@ proof fn order_is_ignored(buckets: Buckets, a: [Sample], b: [Sample]) {
 proof fn every_sample_has_a_bucket(buckets: Buckets, samples: [Sample]) {
   require buckets.describes(samples)
   claim every sample in samples { buckets.by_start.has(buckets.tier.bucket_start(sample.at)) }
-}
-
-proof fn summary_ignores_order(summary: Summary, a: [Temperature], b: [Temperature]) {
-  require is_permutation(a, b), summary.describes(a)
-  claim summary.describes(b)
-
-  permutation_sum(a, b, reading => reading.units)
-  permutation_has_same_items(a, b)
 }
