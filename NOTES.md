@@ -18,3 +18,19 @@
 4. A day that had a hot spot is always reported as having one, and no other day is.
 5. A late reading joins the hour and the day when it was taken.
 6. A damaged file is reported. It's never read as other temperatures, and never written over.
+
+## Other rules that a user would notice
+- An `add` that's stopped may have stored some of its days and not others. It has acknowledged none.
+- A temperature is from -273.15 to 9999.9999, with at most four decimals. Anything else, such as a
+  dead sensor's -999, refuses its batch, and is never rounded or skipped.
+- A time needs a zone, and is kept to the microsecond. One in the future is accepted.
+- A sensor's name is any text without control characters, and case matters. Spaces around a cell,
+  blank lines and `sensor,time,temperature` lines are ignored.
+- A stored reading can't be corrected or removed.
+- A late reading for a day that has no file yet stays raw until the next rollup.
+- A longer retention, or a clock that goes back, doesn't unfold a day.
+- A reading that equals `--above` isn't a hot spot.
+- `mean` is rounded to four decimals, with a tie going to the even digit.
+- An unknown sensor has an empty history, but a query or a rollup of a missing folder fails.
+- An `add` that touches a damaged day adds nothing. Restore that file, or move it away to start the
+  day again. A day whose file has been deleted looks like a day with no readings.
