@@ -222,6 +222,42 @@ test "a rollup or a query names a damaged day, and does the others" with scenari
   })
 }
 
+const four_days: List<Text> = ["2027-01-01", "2027-01-02", "2027-01-03", "2027-01-04"]
+
+fn add_four_days() {
+  _ = silo("add", four_days.map(date => "a,{date}T08:00:00Z,40\n").join(""))
+}
+
+fn day_rows(dates: [Text]) -> Text {
+  header + dates.map(date => "a,day,{date}T00:00:00Z,1,40,40,40,40\n").join("")
+}
+
+test "however many days are damaged, each is named and the others are done" with scenarios {
+  var damaged = List<Text>(), sound = List<Text>()
+  for date in four_days {
+    if each(false, true) { damaged.push(date) } else { sound.push(date) }
+  }
+
+  if damaged.is_empty() { return }
+  with_tool(() => {
+    add_four_days()
+    for date in damaged { write_file("db/{date}.day", "junk") }
+    names = damaged.map(date => "{date}.day").join(", ")
+    stderr = "silo: these files are damaged, and were left out: {names}\n"
+    expect run_command("db rollup --today 2028-01-01") == CommandResult {
+      exit_code: 3,
+      stdout: "folded 0 days into hourly summaries and {sound.size} into daily ones\n",
+      stderr,
+    }
+
+    expect damaged.all(date => read_file("db/{date}.day") == "junk")
+    for query in ["history a", "hot-spots --above 30"] {
+      expect run_command("db {query}")
+        == CommandResult { exit_code: 3, stdout: day_rows(sound), stderr }
+    }
+  })
+}
+
 // Every reading is above absolute zero, so these print the whole store.
 const totals = "hot-spots --above -273.15"
 const details = "hot-spots --above -273.15 --by reading"
