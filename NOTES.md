@@ -17,7 +17,8 @@
 3. A rollup never changes a day's count, sum, minimum or maximum, nor an hour's while it's kept.
 4. A day that had a hot spot is always reported as having one, and no other day is.
 5. A late reading joins the hour and the day when it was taken.
-6. A damaged file is reported. It's never read as other temperatures, and never written over.
+6. A file that's damaged or can't be read is reported. It's never read as other temperatures, never
+   written over, and never keeps a query or a rollup from the other days.
 
 ## Other rules that a user would notice
 - An `add` that's stopped may have stored some of its days and not others. It has acknowledged none.
@@ -32,5 +33,6 @@
 - A reading that equals `--above` isn't a hot spot.
 - `mean` is rounded to four decimals, with a tie going to the even digit.
 - An unknown sensor has an empty history, but a query or a rollup of a missing folder fails.
-- An `add` that touches a damaged day adds nothing. Restore that file, or move it away to start the
-  day again. A day whose file has been deleted looks like a day with no readings.
+- An `add` that touches a damaged or unreadable day adds nothing. Restore that file, or move it away
+  to start the day again. A day whose file has been deleted looks like a day with no readings.
+- A rollup stops at a day that it can't save, as on a full disk. The days before it stay folded.

@@ -53,8 +53,6 @@ HotSpots is cli.Cli {
 
 History is cli.Cli { from as "--from DATE", to as "--to DATE", by as "--by" }
 
-data DaysLeftOut { damaged: List<time.Date> }
-
 // No command removes a file or changes one in place, and every save is synced.
 claim never uses files except [files.read, io.make_folders, io.lock, io.save, io.sync]
 claim before io.save(_, _, durable) { durable }
@@ -74,22 +72,22 @@ fn add(folder: Path, file: Path?) {
 fn rollup(folder: Path, settings: Rollup) {
   keep = Retention { raw_days: settings.raw_days, hourly_days: settings.hourly_days }
   folded = store.roll_up(folder, keep, settings.today else time.date(Clock.now()))
-  print_outcome(report.rollup(folded), folded.damaged)
+  print_outcome(report.rollup(folded), folded.left_out)
 }
 
 fn history(folder: Path, sensor: Str, query: History) {
   var table = report.Table.new()
-  damaged = store.each_day(folder, store.Period { from: query.from, to: query.to }, stored => {
+  left_out = store.each_day(folder, store.Period { from: query.from, to: query.to }, stored => {
     shown = stored.buckets_of(sensor).folded(query.by)
     for bucket in shown.in_order() { table.add(sensor, stored.date, shown.tier, bucket) }
   })
 
-  print_outcome(table.take_text(), damaged)
+  print_outcome(table.take_text(), left_out)
 }
 
 fn hot_spots(folder: Path, query: HotSpots) {
   var table = report.Table.new()
-  damaged = store.each_day(folder, store.Period { from: query.from, to: query.to }, stored => {
+  left_out = store.each_day(folder, store.Period { from: query.from, to: query.to }, stored => {
     for sensor in stored.sensors() {
       shown = stored.buckets_of(sensor).folded(query.by)
       for bucket in shown.hot_spots(query.above) {
@@ -98,13 +96,13 @@ fn hot_spots(folder: Path, query: HotSpots) {
     }
   })
 
-  print_outcome(table.take_text(), damaged)
+  print_outcome(table.take_text(), left_out)
 }
 
 // This comes after the store is unlocked, so that a pager can't hold up new readings.
-fn print_outcome(output: Str, damaged: [time.Date]) {
+fn print_outcome(output: Str, left_out: store.LeftOut) {
   io.write_stdout(output)
-  if not damaged.is_empty() { fail DaysLeftOut { damaged } }
+  if not left_out.is_empty() { fail left_out }
 }
 
 fn run(options: Options) {
@@ -119,6 +117,19 @@ fn run(options: Options) {
 
 fn complain(exit_code: u8, message: Str) -> u8 {
   io.report(exit_code, "silo: {system.unquoted_line(message)}")
+}
+
+fn complain_of_left_out(days: store.LeftOut) -> u8 {
+  for error in days.unreadable {
+    _ = complain(exit_failed, "this file can't be read, and was left out: {error}")
+  }
+
+  if not days.damaged.is_empty() {
+    names = days.damaged.map(store.file_name).join(", ")
+    _ = complain(exit_failed, "these files are damaged, and were left out: {names}")
+  }
+
+  exit_failed
 }
 
 fn main() -> u8 {
@@ -136,10 +147,7 @@ fn main() -> u8 {
       }
       day.Damaged(damaged) =>
         complain(exit_failed, "nothing was added: {store.file_name(damaged.date)} is damaged")
-      DaysLeftOut(days) => {
-        names = days.damaged.map(store.file_name).join(", ")
-        complain(exit_failed, "these files are damaged, and were left out: {names}")
-      }
+      store.LeftOut(days) => complain_of_left_out(days)
       io.Error(error) => complain(exit_failed, "{error}")
     }
   }

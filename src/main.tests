@@ -1,7 +1,7 @@
 // These tests run the real main on a simulated machine.
 import server/scenarios {
-  CommandResult, check_all_or_nothing, check_concurrent, power_loss, read_file, read_file_bytes,
-  run_command, write_file,
+  CommandResult, check_all_or_nothing, check_concurrent, main_host, power_loss, read_file,
+  read_file_bytes, remove_file, run_command, set_disk_fault, write_file,
 }
 
 const two_days = """
@@ -255,6 +255,75 @@ test "however many days are damaged, each is named and the others are done" with
       expect run_command("db {query}")
         == CommandResult { exit_code: 3, stdout: day_rows(sound), stderr }
     }
+  })
+}
+
+fn replace_with_folder(path: Str) {
+  remove_file(path)
+  write_file("{path}/inside", "")
+}
+
+fn deny(paths: [Text]) {
+  main_host().edit_disk(disk => { disk.denied = paths })
+}
+
+test "a day that can't be read is named and left out, as a damaged one is" with scenarios {
+  has_damage = each(false, true)
+  with_tool(() => {
+    add_four_days()
+    replace_with_folder("db/2027-01-01.day")
+    deny(["db/2027-01-03.day"])
+    var sound: List<Text> = ["2027-01-02", "2027-01-04"]
+    var stderr = """
+      silo: this file can't be read, and was left out: "db/2027-01-01.day": it's a folder
+      silo: this file can't be read, and was left out: "db/2027-01-03.day": access is denied
+
+      """
+    if has_damage {
+      write_file("db/{sound.remove(0)}.day", "junk")
+      stderr.add("silo: these files are damaged, and were left out: 2027-01-02.day\n")
+    }
+
+    for query in ["history a", "hot-spots --above 30"] {
+      expect run_command("db {query} --by day")
+        == CommandResult { exit_code: 3, stdout: day_rows(sound), stderr }
+    }
+
+    expect run_command("db rollup --today 2028-01-01") == CommandResult {
+      exit_code: 3,
+      stdout: "folded 0 days into hourly summaries and {sound.size} into daily ones\n",
+      stderr,
+    }
+
+    deny([])
+    expect silo("history a --from 2027-01-03") == table([
+      "a,reading,2027-01-03T08:00:00Z,1,40,40,40,40",
+      "a,day,2027-01-04T00:00:00Z,1,40,40,40,40",
+    ])
+  })
+}
+
+test "add doesn't take a day that can't be read for an empty one" with scenarios {
+  with_tool(() => {
+    add_four_days()
+    before = silo(details)
+    deny(["db/2027-01-02.day"])
+    expect run_command("db add in")
+      == CommandResult { exit_code: 3, stderr: "silo: \"db/2027-01-02.day\": access is denied\n" }
+    deny([])
+    expect silo(details) == before
+  })
+}
+
+test "a rollup stops at a day that can't be saved" with scenarios {
+  with_tool(() => {
+    add_four_days()
+    before = silo(details)
+    set_disk_fault(:full)
+    expect run_command("db rollup --today 2028-01-01")
+      == CommandResult { exit_code: 3, stderr: "silo: \"db/2027-01-01.day\": the disk is full\n" }
+    set_disk_fault(:ok)
+    expect silo(details) == before
   })
 }
 

@@ -5,7 +5,6 @@
 import io
 import time
 import ./batch { Batch }
-import ./buckets { Tier }
 import ./day { Day }
 import ./retention { Retention }
 
@@ -35,8 +34,14 @@ pub fn add(folder: Path, readings: Batch) -> Int {
   added
 }
 
+// The days that a rollup or a query passed over, so that one bad file can't hide the hot spots of
+// every other day, or keep them from being folded.
+pub data LeftOut { damaged: List<time.Date> = [], unreadable: List<io.Error> = [] }
+
+pub fn LeftOut.is_empty(self) -> Bool { @damaged.is_empty() and @unreadable.is_empty() }
+
 // How many days a rollup has folded into each tier, and which it had to leave as they were.
-pub data Folded { into_hours: Int = 0, into_days: Int = 0, damaged: List<time.Date> = [] }
+pub data Folded { into_hours: Int = 0, into_days: Int = 0, left_out: LeftOut = LeftOut {} }
 
 pub fn roll_up(folder: Path, keep: Retention, today: time.Date) -> Folded {
   _lock = io.lock("{folder}/")
@@ -44,12 +49,15 @@ pub fn roll_up(folder: Path, keep: Retention, today: time.Date) -> Folded {
   for date in stored_dates(folder) {
     tier = keep.tier_for(date, today)
     if tier == :reading { continue }
-    changed = fold_day(folder, date, tier) catch day.Damaged(_) {
-      folded.damaged.push(date)
+    stored = load_or_leave_out(folder, date, edit folded.left_out) else continue
+    if not stored.tier.is_finer_than(tier) { continue }
+    coarser = stored.folded(tier) catch day.Damaged(_) {
+      folded.left_out.damaged.push(date)
       continue
     }
 
-    if not changed { continue }
+    // One save both writes the summaries and discards what they replace.
+    save(folder, coarser)
     if tier == :hour { folded.into_hours += 1 } else { folded.into_days += 1 }
   }
 
@@ -58,36 +66,38 @@ pub fn roll_up(folder: Path, keep: Retention, today: time.Date) -> Folded {
   folded
 }
 
-// Returns false if the day was already folded that far. One save both writes the summaries and
-// discards what they replace.
-fn fold_day(folder: Path, date: time.Date, tier: Tier) -> Bool {
-  stored = load(folder, date)
-  if not stored.tier.is_finer_than(tier) { return false }
-  save(folder, stored.folded(tier))
-  true
-}
-
 // Both ends are included, and one that's none is open.
 pub data Period { from: time.Date?, to: time.Date? }
 
 fn Period.has(self, date: time.Date) -> Bool { (@from else date) <= date <= (@to else date) }
 
-// Visits the stored days of a period in order, one in memory at a time. Returns the damaged ones,
-// which it passes over so that one bad file can't hide the hot spots of every other day.
-pub fn each_day(folder: Path, period: Period, visit: fn(Day) fails day.Damaged) -> List<time.Date> {
+// Visits the stored days of a period in order, one in memory at a time.
+pub fn each_day(folder: Path, period: Period, visit: fn(Day) fails day.Damaged) -> LeftOut {
   _lock = io.lock("{folder}/", shared: true)
-  var damaged = List<time.Date>()
+  var left_out = LeftOut {}
   for date in stored_dates(folder) {
     if not period.has(date) { continue }
-    visit(load(folder, date)) catch day.Damaged(_) { damaged.push(date) }
+    stored = load_or_leave_out(folder, date, edit left_out) else continue
+    visit(stored) catch day.Damaged(_) { left_out.damaged.push(date) }
   }
 
-  damaged
+  left_out
 }
 
 // Other names are left alone, such as the temporary file of a save that was killed.
 fn stored_dates(folder: Path) -> List<time.Date> {
   io.list_names(folder).filter_map(name => time.Date.parse(try name.strip_suffix(".day")))
+}
+
+fn load_or_leave_out(folder: Path, date: time.Date, edit left_out: LeftOut) -> Day? {
+  load(folder, date) catch failure {
+    match failure {
+      day.Damaged(_) => left_out.damaged.push(date)
+      io.Error(error) => left_out.unreadable.push(error)
+    }
+
+    return none
+  }
 }
 
 fn load(folder: Path, date: time.Date) -> Day { day.decode(io.read(file_of(folder, date)), date) }
