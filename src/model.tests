@@ -1,120 +1,238 @@
 // Compares the whole tool with a model that never discards a reading, and works out each answer
 // from all of them. It's written from README.md, and calls none of the tool's code but main.
-import server/scenarios { run_command }
+import server/scenarios { CommandResult, run_command }
 import ./main as tool
 
-// The values are few, so that readings often share a day, an hour or a time.
+// The values are few, so that readings often share a day, a time or a temperature.
 type Sensor = a | b
-type DayOfMonth = Int where 1 <= it <= 3
-type Hour = Int where 0 <= it <= 1
-type Minute = Int where 0 <= it <= 2
-type Whole = Int where -2 <= it <= 3
+type DayOfMonth = Int where 2 <= it <= 4
+type Hour = Int where 0 <= it <= 23
 type Kept = Int where 0 <= it <= 2
 type Span = reading | hour | day
 
-data Reading { sensor: Sensor, day: DayOfMonth, hour: Hour, minute: Minute, degrees: Whole }
+// How far into its hour a reading was taken.
+table Past    | minute: Int | seconds: Str {
+  none_past   | 0           | "00"
+  microsecond | 0           | "00.000001"
+  half        | 30          | "07"
+  last        | 59          | "59.999999"
+}
+
+// A unit is a ten-thousandth of a degree.
+table Degrees | units: Int {
+  zero        | 0
+  warm        | 210_625
+  warmer      | 210_626
+  frost       | -1
+  half        | 5_000
+  lowest      | -2_731_500
+  highest     | 99_999_999
+}
+
+table Zone | suffix: Str | minutes_ahead: Int {
+  utc      | "Z"         | 0
+  india    | "+05:30"    | 330
+  pacific  | "-08:00"    | -480
+  kiribati | "+14:00"    | 840
+}
+
+// Its day and hour are in UTC, and its zone is only how it's sent.
+data Reading {
+  sensor: Sensor,
+  day: DayOfMonth,
+  hour: Hour,
+  past: Past,
+  degrees: Degrees,
+  zone: Zone,
+}
+
+// Two readings seldom share an hour by chance, so some are made from one that's stored.
+type Sent =
+  | fresh(Reading)
+  | same_hour(stored: u8, Past, Degrees)
+  | same_time(stored: u8, Degrees, Zone)
+
+data Query { by: Span, from: DayOfMonth?, to: DayOfMonth? }
+data Rollup { raw_days: Kept, more_hourly_days: Kept }
 
 type Step =
-  | add(Reading)
-  | add_two(Reading, Reading)
-  | send_all_again
-  | rollup(raw_days: Kept, more_hourly_days: Kept)
-  | history(Sensor, Span)
-  | hot_spots(Whole, Span)
+  | add(Sent, more: List<Sent>)
+  | send_all_again(Zone)
+  | rollup(Rollup)
+  | history(Sensor, Query)
+  | hot_spots(Degrees, Query)
 
-type Model { readings: List<Reading> = [], spans: [Span; 4] = [:reading; 4] }
+data ModelDay { readings: List<Reading> = [], span: Span = :reading }
+
+// `days` is indexed by the day of the month.
+type Model { days: List<ModelDay> = List.filled(5, ModelDay {}) }
+
+const today = 5
 
 fn coarser(first: Span, second: Span) -> Span {
   if Int(first) > Int(second) { first } else { second }
 }
 
-fn Reading.start(self, span: Span) -> Text {
-  hour = if span == :day { 0 } else { @hour }
-  minute = if span == :reading { @minute } else { 0 }
-  "2027-01-0{@day}T0{hour}:0{minute}:00Z"
+fn decimal(units: Int) -> Text {
+  digits = "{units.abs() / 10_000}.{(units.abs() % 10_000).zero_pad(4)}"
+  (if units < 0 { "-" } else { "" }) + digits.without_trailing_zeros()
 }
 
-fn Model.readings_with(self, reading: Reading, span: Span) -> List<Reading> {
-  @readings.filter(
-    other => other.sensor == reading.sensor and other.start(span) == reading.start(span)
-  )
+// A tie goes to the even digit.
+fn mean(units: [Int]) -> Int {
+  below = units.sum().floor_div(units.size)
+  twice_left = 2 * units.sum().floor_mod(units.size)
+  rounds_up = twice_left > units.size or (twice_left == units.size and below % 2 != 0)
+  if rounds_up { below + 1 } else { below }
+}
+
+fn Reading.time_in(self, zone: Zone) -> Text {
+  minutes = (@day * 24 + @hour) * 60 + @past.minute + zone.minutes_ahead
+  clock = "{(minutes / 60 % 24).zero_pad(2)}:{(minutes % 60).zero_pad(2)}:{@past.seconds}"
+  "2027-01-0{minutes / (24 * 60)}T{clock}{zone.suffix}"
+}
+
+fn Reading.start(self, span: Span) -> Text {
+  hour = if span == :day { 0 } else { @hour }
+  past: Past = if span == :reading { @past } else { :none_past }
+  Reading { ..self, hour, past }.time_in(:utc)
+}
+
+fn ModelDay.units_with(self, reading: Reading, span: Span) -> List<Int> {
+  @readings
+    .filter(other => other.sensor == reading.sensor and other.start(span) == reading.start(span))
+    .map(other => other.degrees.units)
+    .sorted()
+}
+
+fn ModelDay.rows(self, by: Span, is_wanted: fn(Reading) -> Bool) -> Text {
+  var rows = List<Text>()
+  for reading in @readings.sorted_by(each => (Int(each.sensor), each.hour, Int(each.past))) {
+    if not is_wanted(reading) { continue }
+    span = coarser(by, @span)
+    units = @units_with(reading, span)
+    totals = [units.sum(), units[0], units[units.size - 1], mean(units)].map(decimal).join(",")
+    rows.push_unique(
+      "{reading.sensor.name},{span.name},{reading.start(span)},{units.size},{totals}\n"
+    )
+  }
+
+  rows.join("")
+}
+
+fn Model.readings(self) -> List<Reading> { @days.flat_map(day => day.readings) }
+
+fn Model.reading_for(self, sent: Sent) -> Reading? {
+  stored = @readings()
+  match sent {
+    :fresh(reading) => reading
+    _ if stored.is_empty() => none
+    :same_hour(at, past, degrees) => Reading { ..stored[Int(at) % stored.size], past, degrees }
+    :same_time(at, degrees, zone) => Reading { ..stored[Int(at) % stored.size], degrees, zone }
+  }
 }
 
 // Returns what the tool prints, which is nothing if it refuses the batch.
 fn Model.add(edit self, sent: [Reading]) -> Text {
-  before = copy @readings
+  var days = copy @days, added = 0
   for reading in sent {
-    if @readings_with(reading, :reading).is_empty() { @readings.push(reading) }
-    near = @readings_with(reading, @spans[reading.day])
-    if near.all(other => other.degrees < reading.degrees)
-        or near.all(other => other.degrees > reading.degrees) {
-      @readings = before
-      return ""
+    edit day = days[reading.day]
+    if day.units_with(reading, :reading).is_empty() {
+      day.readings.push(reading)
+      added += 1
     }
+
+    near = day.units_with(reading, day.span)
+    if not near[0] <= reading.degrees.units <= near[near.size - 1] { return "" }
   }
 
-  added = @readings.size - before.size
+  @days = days
   "added {added} reading{if added == 1 { "" } else { "s" }}, {sent.size - added} already stored\n"
 }
 
-fn Model.table(self, by: Span, is_wanted: fn(Reading) -> Bool) -> Text {
-  var rows = List<Text>()
-  for reading in @readings.sorted_by(each => (each.day, Int(each.sensor), each.hour, each.minute)) {
-    if not is_wanted(reading) { continue }
-    span = coarser(by, @spans[reading.day])
-    values = @readings_with(reading, span).map(each => each.degrees).sorted()
-    mean = (F64(values.sum()) / F64(values.size)).to_fixed(4).without_trailing_zeros()
-    totals = "{values.size},{values.sum()},{values[0]},{values[values.size - 1]},{mean}"
-    rows.push_unique("{reading.sensor.name},{span.name},{reading.start(span)},{totals}\n")
+// Returns what the tool prints.
+fn Model.roll_up(edit self, keep: Rollup) -> Text {
+  var hourly = 0, daily = 0
+  for day_of_month in 0..@days.size {
+    edit day = @days[day_of_month]
+    age = today - day_of_month
+    if day.readings.is_empty() { continue }
+    if age > keep.raw_days + keep.more_hourly_days and day.span != :day {
+      day.span = :day
+      daily += 1
+    } else if age > keep.raw_days and day.span == :reading {
+      day.span = :hour
+      hourly += 1
+    }
   }
 
-  "sensor,span,start,count,sum,min,max,mean\n" + rows.join("")
+  noun = if hourly == 1 { "day" } else { "days" }
+  "folded {hourly} {noun} into hourly summaries and {daily} into daily ones\n"
+}
+
+fn csv_of(sent: [Reading]) -> Text {
+  sent
+    .map(each => "{each.sensor.name},{each.time_in(each.zone)},{decimal(each.degrees.units)}\n")
+    .join("")
+}
+
+fn Rollup.command(self) -> Text {
+  hourly_days = @raw_days + @more_hourly_days
+  "db rollup --today 2027-01-0{today} --raw-days {@raw_days} --hourly-days {hourly_days}"
 }
 
 fn check_add(edit model: Model, sent: [Reading]) {
-  input = sent.map(each => "{each.sensor.name},{each.start(:reading)},{each.degrees}\n").join("")
   expected = model.add(sent)
-  outcome = run_command("db add", input: input)
+  outcome = run_command("db add", input: csv_of(sent))
   expect outcome.stdout == expected and outcome.exit_code == if expected == "" { 1 } else { 0 }
+}
+
+const header = "sensor,span,start,count,sum,min,max,mean\n"
+
+fn check_query(model: Model, command: Str, query: Query, is_wanted: fn(Reading) -> Bool) {
+  var arguments = "db {command} --by {query.by.name}"
+  if query.from is some(day) { arguments.add(" --from 2027-01-0{day}") }
+  if query.to is some(day) { arguments.add(" --to 2027-01-0{day}") }
+  outcome = run_command(arguments)
+
+  (first, last) = (query.from else 2, query.to else 4)
+  if first > last {
+    expect outcome.exit_code == 2 and outcome.stdout == ""
+    return
+  }
+
+  var stdout: Text = header
+  for day in model.days[first..last + 1] { stdout.add(day.rows(query.by, is_wanted)) }
+  expect outcome == CommandResult { stdout }
 }
 
 fn check_step(edit model: Model, step: Step) {
   match step {
-    :add(reading) => check_add(edit model, [reading])
-    :add_two(first, second) => check_add(edit model, [first, second])
-    :send_all_again => check_add(edit model, model.readings.reversed())
-    :rollup(raw_days, more) => {
-      limits = "--raw-days {raw_days} --hourly-days {raw_days + more}"
-      expect run_command("db rollup --today 2027-01-04 {limits}").exit_code == 0
-      for reading in model.readings {
-        age = 4 - reading.day
-        due: Span = if age > raw_days + more {
-          :day
-        } else if age > raw_days {
-          :hour
-        } else {
-          :reading
-        }
-
-        model.spans[reading.day] = coarser(model.spans[reading.day], due)
-      }
-    }
-    :history(sensor, by) => {
-      printed = run_command("db history {sensor.name} --by {by.name}").stdout
-      expect printed == model.table(by, reading => reading.sensor == sensor)
-    }
-    :hot_spots(limit, by) => {
-      printed = run_command("db hot-spots --above {limit} --by {by.name}").stdout
-      expect printed == model.table(by, reading => reading.degrees > limit)
+    :add(first, more) =>
+      check_add(edit model, (more + [first]).filter_map(sent => model.reading_for(sent)))
+    :send_all_again(zone) =>
+      check_add(edit model, model.readings().reversed().map(each => Reading { ..each, zone }))
+    :rollup(keep) => expect run_command(keep.command())
+      == CommandResult { stdout: model.roll_up(keep) }
+    :history(sensor, query) =>
+      check_query(model, "history {sensor.name}", query, each => each.sensor == sensor)
+    :hot_spots(limit, query) => {
+      command = "hot-spots --above {decimal(limit.units)}"
+      check_query(model, command, query, each => each.degrees.units > limit.units)
     }
   }
 }
 
-test "the tool agrees with a model that keeps every reading" (steps: [Step]) with scenarios {
+// It starts with some readings, so that the first steps have something to work on.
+test "the tool agrees with a model that keeps every reading" (first: [Reading], steps: [Step])
+    with scenarios {
   scenarios.run(tool.main, autostart: false, () => {
     var model = Model {}
     check_add(edit model, [])
+    for reading in first { check_add(edit model, [reading]) }
     for step in steps { check_step(edit model, step) }
-    for sensor in Sensor.all { check_step(edit model, :history(sensor, :reading)) }
+    for sensor in Sensor.all {
+      check_step(edit model, :history(sensor, Query { by: :reading, from: none, to: none }))
+    }
   })
 }
