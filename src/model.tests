@@ -1,6 +1,8 @@
 // Compares the whole tool with a model that never discards a reading, and works out each answer
 // from all of them. It's written from README.md, and calls none of the tool's code but main.
-import server/scenarios { CommandResult, run_command }
+import server/scenarios {
+  CommandResult, power_loss, run_command, set_disk_fault, start_command, write_file,
+}
 import ./main as tool
 
 // The values are few, so that readings often share a day, a time or a temperature.
@@ -55,17 +57,27 @@ type Sent =
 data Query { by: Span, from: DayOfMonth?, to: DayOfMonth? }
 data Rollup { raw_days: Kept, more_hourly_days: Kept }
 
+// A day's save has two syncs, one on each side of its rename.
+type Syncs = Int where 0 <= it <= 7
+
 type Step =
   | add(Sent, more: List<Sent>)
   | send_all_again(Zone)
   | rollup(Rollup)
+  | killed_add(List<Sent>, after: Syncs)
+  | killed_rollup(Rollup, after: Syncs)
+  | power_cut
   | history(Sensor, Query)
   | hot_spots(Degrees, Query)
 
 data ModelDay { readings: List<Reading> = [], span: Span = :reading }
 
-// `days` is indexed by the day of the month.
-type Model { days: List<ModelDay> = List.filled(5, ModelDay {}) }
+// Both are indexed by the day of the month. `earlier` has what a power cut may take a day back to,
+// because the command that changed it was killed before it had acknowledged anything.
+type Model {
+  days: List<ModelDay> = List.filled(5, ModelDay {}),
+  earlier: List<List<ModelDay>> = List.filled(5, []),
+}
 
 const today = 5
 
@@ -147,6 +159,7 @@ fn Model.add(edit self, sent: [Reading]) -> Text {
   }
 
   @days = days
+  for reading in sent { @earlier[reading.day].clear() }
   "added {added} reading{if added == 1 { "" } else { "s" }}, {sent.size - added} already stored\n"
 }
 
@@ -166,6 +179,7 @@ fn Model.roll_up(edit self, keep: Rollup) -> Text {
     }
   }
 
+  for edit states in @earlier { states.clear() }
   noun = if hourly == 1 { "day" } else { "days" }
   "folded {hourly} {noun} into hourly summaries and {daily} into daily ones\n"
 }
@@ -206,6 +220,41 @@ fn check_query(model: Model, command: Str, query: Query, is_wanted: fn(Reading) 
   expect outcome == CommandResult { stdout }
 }
 
+// Finds which of these a day is in, when a kill or a power cut has left that open.
+fn state_found(day: Int, allowed: [ModelDay]) -> ModelDay {
+  period = "--from 2027-01-0{day} --to 2027-01-0{day}"
+  printed = Sensor.all.map(sensor => run_command("db history {sensor.name} {period}"))
+  matching = allowed.filter(
+    state => printed == Sensor.all.map(sensor => CommandResult {
+      stdout: header + state.rows(:reading, each => each.sensor == sensor),
+    })
+  )
+  expect not matching.is_empty()
+  matching[0]
+}
+
+// Each sync is slowed to a second, so that the kill comes in the middle of a chosen one. `finished`
+// is the model after the whole command, which prints `expected`.
+fn check_kill(edit model: Model, command: Str, after: Syncs, finished: Model, expected: Str) {
+  set_disk_fault(:slow(1s), optional: true)
+  process = start_command(command)
+  if process.wait_for_exit(1s * after + 500ms) is none { process.signal(:kill) }
+  expect process.wait_for_exit(5s) is not none
+  set_disk_fault(:ok)
+  if process.stdout() != "" or process.exit_code() == 0 {
+    expect process.stdout() == expected
+    model = finished
+    return
+  }
+
+  for day in 2..today {
+    before = model.days[day]
+    found = state_found(day, [before, finished.days[day]])
+    if found != before { model.earlier[day].push(before) }
+    model.days[day] = found
+  }
+}
+
 fn check_step(edit model: Model, step: Step) {
   match step {
     :add(first, more) =>
@@ -214,6 +263,25 @@ fn check_step(edit model: Model, step: Step) {
       check_add(edit model, model.readings().reversed().map(each => Reading { ..each, zone }))
     :rollup(keep) => expect run_command(keep.command())
       == CommandResult { stdout: model.roll_up(keep) }
+    :killed_add(sent, after) => {
+      readings = sent.filter_map(each => model.reading_for(each))
+      write_file("in", csv_of(readings))
+      var finished = copy model
+      expected = finished.add(readings)
+      check_kill(edit model, "db add in", after, finished, expected)
+    }
+    :killed_rollup(keep, after) => {
+      var finished = copy model
+      expected = finished.roll_up(keep)
+      check_kill(edit model, keep.command(), after, finished, expected)
+    }
+    :power_cut => {
+      power_loss()
+      for day in 2..today {
+        model.days[day] = state_found(day, model.earlier[day] + [model.days[day]])
+        model.earlier[day].clear()
+      }
+    }
     :history(sensor, query) =>
       check_query(model, "history {sensor.name}", query, each => each.sensor == sensor)
     :hot_spots(limit, query) => {
@@ -231,6 +299,8 @@ test "the tool agrees with a model that keeps every reading" (first: [Reading], 
     check_add(edit model, [])
     for reading in first { check_add(edit model, [reading]) }
     for step in steps { check_step(edit model, step) }
+    for day in 2..today { _ = state_found(day, [model.days[day]]) }
+    check_step(edit model, :power_cut)
     for sensor in Sensor.all {
       check_step(edit model, :history(sensor, Query { by: :reading, from: none, to: none }))
     }
