@@ -51,6 +51,7 @@ pub fn Buckets.add(edit self, sample: Sample) {
 pub fn Buckets.in_order(self) -> List<Bucket> {
   claim every bucket in result { @by_start.get(bucket.start) == bucket.summary }
   claim every start, summary in @by_start { result.has(Bucket { start, summary }) }
+  claim every i in 1..result.size { result[i - 1].start < result[i].start }
 
   @by_start.map((start, summary) => Bucket { start, summary }).sorted_by(bucket => bucket.start)
 }
@@ -210,4 +211,21 @@ proof fn order_is_ignored(buckets: Buckets, a: [Sample], b: [Sample]) {
 proof fn every_sample_has_a_bucket(buckets: Buckets, samples: [Sample]) {
   require buckets.describes(samples)
   claim every sample in samples { buckets.by_start.has(buckets.tier.bucket_start(sample.at)) }
+}
+
+// There's a bucket for each sample, and no others.
+pub proof fn has_just_these(buckets: Buckets, samples: [Sample]) {
+  require buckets.describes(samples)
+  claim every start: Offset {
+    buckets.by_start.has(start)
+      == samples.any(sample => buckets.tier.bucket_start(sample.at) == start)
+  }
+}
+
+pub proof fn raw_buckets_are_single(buckets: Buckets, samples: [Sample]) {
+  require buckets.describes(samples), buckets.tier == :reading
+  require samples.all_distinct(sample => sample.at)
+  claim every _, summary in buckets.by_start { summary == Summary.of_one(summary.max) }
+
+  prove every start: Offset { in_bucket(samples, :reading, start).size <= 1 }
 }

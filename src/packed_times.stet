@@ -95,6 +95,15 @@ pub spec fn PackedTimes.spells(self, times: [Offset]) -> Bool {
   }
 }
 
+pub proof fn has_no_repeats(packed: PackedTimes, times: [Offset]) {
+  require packed.spells(times)
+  claim every j in 0..times.size {
+    every i in 0..j { times[i] < times[j] }
+  }
+
+  prove every i in 1..times.size { times[i - 1] < times[i] }
+}
+
 spec fn gaps_of(steps: [Int]) -> [Int] {
   step = steps.last() else return []
   before = gaps_of(steps[..steps.size - 1])
