@@ -28,7 +28,11 @@ pub fn Tier.bucket_start(self, at: Offset) -> Offset {
   }
 }
 
-pub fn Tier.is_finer_than(self, other: Tier) -> Bool { Int(self) < Int(other) }
+pub fn Tier.is_finer_than(self, other: Tier) -> Bool {
+  claim result == ((self == :reading and other != :reading) or (self == :hour and other == :day))
+
+  Int(self) < Int(other)
+}
 
 pub data Bucket { start: Offset, summary: Summary }
 pub data Buckets { tier: Tier, by_start: Map<Offset, Summary> }

@@ -4,7 +4,7 @@ import crc
 import time
 import ./buckets { Buckets, Offset, Sample, Tier }
 import ./packed_series { PackedSeries }
-import ./series { Series }
+import ./series { Series, counted }
 
 // A file has this mark, the day, and a CRC-32 of both.
 const file_mark = "silo day 1\n"
@@ -21,11 +21,29 @@ Day is Bytes { is_saved = true }
 pub data Damaged { date: time.Date }
 pub data Conflict { sensor: Text, date: time.Date, at: Offset }
 
-pub fn Day.new(date: time.Date) -> Day { Day { date, tier: :reading, by_sensor: Map() } }
+pub fn Day.new(date: time.Date) -> Day {
+  claim result.date == date and result.tier == :reading
+  claim every sensor: Text { result.holds(sensor, []) }
 
-pub fn Day.sensors(self) -> List<Text> { @by_sensor.keys().sorted() }
+  Day { date, tier: :reading, by_sensor: Map() }
+}
+
+pub fn Day.sensors(self) -> List<Text> {
+  // No sensor that has a reading is left out, and none is listed twice.
+  claim every sensor: Text, held: [Sample] {
+    if @holds(sensor, held) and held.size > 0 { result.has(sensor) }
+  }
+
+  claim result.all_distinct(sensor => sensor)
+
+  @by_sensor.keys().sorted()
+}
 
 pub fn Day.buckets_of(self, sensor: Str) -> Buckets {
+  claim every held: [Sample] {
+    if @holds(sensor, held) { succeeds and result.tier == @tier and result.describes(held) }
+  }
+
   packed = @by_sensor.get(sensor) else return Buckets.new(@tier)
   packed.unpack_buckets(@tier) else fail Damaged { date: @date }
 }
@@ -34,14 +52,69 @@ pub fn Day.buckets_of(self, sensor: Str) -> Buckets {
 // joins the hour or the day that has already been folded.
 pub fn Day.record(edit self, sensor: Str, samples: [Sample]) -> Int {
   require not samples.is_empty()
+  claim @date == old @date and @tier == old @tier
+  claim if fails { identical(self, old self) }
+  claim every other: Text, held: [Sample] {
+    if other != sensor and (old self).holds(other, held) { @holds(other, held) }
+  }
+
+  // Each sample whose time is new is counted, and so is all that was counted before.
+  claim every held: [Sample] {
+    if succeeds and (old self).holds(sensor, held) {
+      @holds(sensor, counted(held, samples)) and result == counted(held, samples).size - held.size
+    }
+  }
+
+  // No maximum is lost by being taken for a repeat. Until the day is folded, nor is any sample.
+  claim every held: [Sample] {
+    if succeeds and (old self).holds(sensor, held) {
+      every sample in samples { accounts_for(counted(held, samples), sample, @tier) }
+    }
+  }
+
+  // Samples are only refused if two for the same time differ.
+  claim every held: [Sample] {
+    if fails and (old self).holds(sensor, held) {
+      any sample in samples {
+        (held + samples).any(other => other.at == sample.at and other != sample)
+      }
+    }
+  }
 
   var updated = @series_of(sensor), added = 0
-  for sample in samples {
+  for done, sample in samples {
+    invariant updated.buckets.tier == @tier
+    invariant every held: [Sample] {
+      if @holds(sensor, held) {
+        updated.holds(counted(held, samples[..done]))
+          and added == counted(held, samples[..done]).size - held.size
+          and every earlier in samples[..done] {
+            accounts_for(counted(held, samples[..done]), earlier, @tier)
+          }
+      }
+    }
+
+    prove every held: [Sample] {
+      if @holds(sensor, held) {
+        counted(held, samples[..done]).size <= buckets.micros_per_day
+      }
+    } by {
+      series.fits_in_a_day(updated, counted(held, samples[..done]))
+    }
+
+    prove samples[..done + 1][..done] == samples[..done]
     match updated.record(sample) {
       :added => added += 1
       :repeat => {}
       :conflict => fail Conflict { sensor, date: @date, at: sample.at }
     }
+  }
+
+  prove samples[..samples.size] == samples
+  prove every held: [Sample] {
+    if @holds(sensor, held) { counted(held, samples).size <= buckets.micros_per_day }
+  } by {
+    series.fits_in_a_day(updated, counted(held, samples))
   }
 
   @by_sensor[sensor] = packed_series.pack(updated)
@@ -50,9 +123,24 @@ pub fn Day.record(edit self, sensor: Str, samples: [Sample]) -> Int {
 
 pub fn Day.folded(self, tier: Tier) -> Day {
   require @tier.is_finer_than(tier)
+  claim if succeeds {
+    result.date == @date and result.tier == tier and result.keeps(self)
+  }
+
+  claim if @is_sound() { succeeds }
 
   var by_sensor = Map<Text, PackedSeries>()
   for sensor, _ in @by_sensor {
+    invariant every name: Text {
+      by_sensor.has(name) == (@by_sensor.has(name) and not _rest.has(name))
+    }
+
+    invariant every name, packed in by_sensor {
+      every held: [Sample] {
+        if @holds(name, held) { packed.holds(tier, held) }
+      }
+    }
+
     var coarser = @series_of(sensor)
     coarser.fold(tier)
     by_sensor[sensor] = packed_series.pack(coarser)
@@ -62,6 +150,11 @@ pub fn Day.folded(self, tier: Tier) -> Day {
 }
 
 fn Day.series_of(self, sensor: Str) -> Series {
+  claim if succeeds { result.buckets.tier == @tier }
+  claim every held: [Sample] {
+    if @holds(sensor, held) { succeeds and result.holds(held) }
+  }
+
   packed = @by_sensor.get(sensor) else return Series.new(@tier)
   packed.unpack(@tier) else fail Damaged { date: @date }
 }
@@ -84,4 +177,32 @@ pub fn decode(file: [u8], date: time.Date) -> Day {
   day = bytes.try_decode<Day>(body) else fail Damaged { date }
   if day.date != date { fail Damaged { date } }
   day
+}
+
+// Whether the day has counted just these samples for the sensor. Its summaries are then exact, and
+// it has their times and no others.
+pub spec fn Day.holds(self, sensor: Str, samples: [Sample]) -> Bool {
+  if @by_sensor.get(sensor) is some(packed) {
+    packed.holds(@tier, samples)
+  } else {
+    samples.size == 0
+  }
+}
+
+// Whether each sensor has just the samples that it had in the other day.
+pub spec fn Day.keeps(self, earlier: Day) -> Bool {
+  every sensor: Text, held: [Sample] {
+    if earlier.holds(sensor, held) { @holds(sensor, held) }
+  }
+}
+
+spec fn Day.is_sound(self) -> Bool {
+  every sensor, _ in @by_sensor {
+    any held: [Sample] { @holds(sensor, held) }
+  }
+}
+
+pub spec fn accounts_for(held: [Sample], sample: Sample, tier: Tier) -> Bool {
+  held.any(each => each.temperature >= sample.temperature)
+    and (tier != :reading or held.has(sample))
 }

@@ -1,5 +1,5 @@
 // One sensor's day, in which each reading counts once however often it's sent.
-import ./buckets { Buckets, Offset, Sample, Tier }
+import ./buckets { Buckets, Offset, Sample, Tier, micros_per_day }
 
 // `times` has the time of every reading, even one that has been folded. Without it, a reading that
 // was sent again after a rollup would look like a late one.
@@ -51,6 +51,8 @@ pub fn Series.record(edit self, sample: Sample) -> Outcome {
 }
 
 pub fn Series.fold(edit self, tier: Tier) {
+  claim @buckets.tier
+    == if (old @buckets.tier).is_finer_than(tier) { tier } else { old @buckets.tier }
   claim every held: [Sample] {
     if (old self).holds(held) { @holds(held) }
   }
@@ -63,4 +65,23 @@ pub spec fn Series.holds(self, samples: [Sample]) -> Bool {
   @buckets.describes(samples)
     and samples.all_distinct(sample => sample.at)
     and every at: Offset { @times.has(at) == samples.any(sample => sample.at == at) }
+}
+
+// What's counted once `sent` has been sent after `held`: the first sample for each time.
+pub spec fn counted(held: [Sample], sent: [Sample]) -> [Sample] {
+  claim held.is_prefix_of(result)
+  claim every sample in result { held.has(sample) or sent.has(sample) }
+  claim every sample in sent { result.any(each => each.at == sample.at) }
+
+  latest = sent.last() else return held
+  before = counted(held, sent[..sent.size - 1])
+  if before.any(each => each.at == latest.at) { before } else { before + [latest] }
+}
+
+// No two of the samples share a microsecond, so they fit in a list.
+pub proof fn fits_in_a_day(series: Series, samples: [Sample]) {
+  require series.holds(samples)
+  claim samples.size <= micros_per_day
+
+  pigeonhole_in_range(samples, sample => sample.at, 0, micros_per_day)
 }
