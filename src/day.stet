@@ -159,9 +159,15 @@ fn Day.series_of(self, sensor: Str) -> Series {
   packed.unpack(@tier) else fail Damaged { date: @date }
 }
 
-pub fn Day.encode(self) -> List<u8> { with_checksum(concat([file_mark, bytes.encode(self)])) }
+pub fn Day.encode(self) -> List<u8> {
+  claim is_file_of(result, self)
+
+  with_checksum(concat([file_mark, bytes.encode(self)]))
+}
 
 fn with_checksum(take contents: List<u8>) -> List<u8> {
+  claim has_checksum(result) and result[..result.size - checksum_size] == old contents
+
   contents.put_le32(crc.crc32(0, contents))
   contents
 }
@@ -169,7 +175,14 @@ fn with_checksum(take contents: List<u8>) -> List<u8> {
 // A sound file of another date counts as damaged, since a copied file would count its readings
 // twice.
 pub fn decode(file: [u8], date: time.Date) -> Day {
-  claim if succeeds { result.date == date }
+  claim if succeeds { result.date == date and has_checksum(file) }
+
+  // What `encode` wrote reads back.
+  claim every saved: Day {
+    if is_file_of(file, saved) and saved.date == date {
+      succeeds and result == saved and result.keeps(saved)
+    }
+  }
 
   end = file.size - checksum_size
   if end < 0 or file.le32(end) != crc.crc32(0, file[..end]) { fail Damaged { date } }
@@ -177,6 +190,19 @@ pub fn decode(file: [u8], date: time.Date) -> Day {
   day = bytes.try_decode<Day>(body) else fail Damaged { date }
   if day.date != date { fail Damaged { date } }
   day
+}
+
+// Whether these are bytes that `encode` may write for the day.
+pub spec fn is_file_of(file: [u8], saved: Day) -> Bool {
+  has_checksum(file)
+    and file.size >= file_mark.size + checksum_size
+    and file.starts_with(file_mark)
+    and bytes.spells(file[file_mark.size..file.size - checksum_size], saved)
+}
+
+spec fn has_checksum(file: [u8]) -> Bool {
+  end = file.size - checksum_size
+  0 <= end and file.size <= 1 << 48 and file.le32(end) == crc.crc32(0, file[..end])
 }
 
 // Whether the day has counted just these samples for the sensor. Its summaries are then exact, and
