@@ -2,6 +2,7 @@
 import bytes { Bytes }
 import crc
 import time
+import ./batch { Readings }
 import ./buckets { Buckets, Offset, Sample, Tier }
 import ./packed_series { PackedSeries }
 import ./series { Series, counted }
@@ -121,6 +122,30 @@ pub fn Day.record(edit self, sensor: Str, samples: [Sample]) -> Int {
   added
 }
 
+// Records each sensor's samples, and returns how many were new.
+pub fn Day.record_all(edit self, sent: Readings) -> Int {
+  claim @date == old @date and @tier == old @tier
+  claim if succeeds { @has_added(sent, old self) and Day.record never failed }
+
+  var added = 0
+  for sensor, samples in sent {
+    invariant @date == old @date and @tier == old @tier
+    invariant every name: Text, held: [Sample] {
+      if (old self).holds(name, held) {
+        if sent.get(name) is some(done) and not _rest.has(name) {
+          @has_counted(name, held, done)
+        } else {
+          @holds(name, held)
+        }
+      }
+    }
+
+    added += @record(sensor, samples)
+  }
+
+  added
+}
+
 pub fn Day.folded(self, tier: Tier) -> Day {
   require @tier.is_finer_than(tier)
   claim if succeeds {
@@ -220,6 +245,24 @@ pub spec fn Day.keeps(self, earlier: Day) -> Bool {
   every sensor: Text, held: [Sample] {
     if earlier.holds(sensor, held) { @holds(sensor, held) }
   }
+}
+
+// Whether each sensor has what it had in the earlier day, and what was sent for it, and no more.
+pub spec fn Day.has_added(self, sent: Readings, earlier: Day) -> Bool {
+  every sensor: Text, held: [Sample] {
+    if earlier.holds(sensor, held) {
+      if sent.get(sensor) is some(samples) {
+        @has_counted(sensor, held, samples)
+      } else {
+        @holds(sensor, held)
+      }
+    }
+  }
+}
+
+spec fn Day.has_counted(self, sensor: Str, held: [Sample], sent: [Sample]) -> Bool {
+  @holds(sensor, counted(held, sent))
+    and every sample in sent { accounts_for(counted(held, sent), sample, @tier) }
 }
 
 spec fn Day.is_sound(self) -> Bool {

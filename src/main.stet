@@ -61,8 +61,12 @@ const exit_refused: u8 = 1
 const exit_failed: u8 = 3
 
 fn add(folder: Path, file: Path?) {
-  // The acknowledgment is only printed once the store has taken the readings.
-  claim before io.write_stdout(_) { store.add returned _ }
+  // The acknowledgment is only printed once the store has taken the readings that were parsed.
+  claim before io.write_stdout(_) {
+    any batch.parse(_) returned parsed {
+      any store.add(to, stored) returned _ { to == folder and identical(stored, parsed) }
+    }
+  }
 
   readings = batch.parse(io.reader_or_stdin(file).read_all())
   added = store.add(folder, readings)

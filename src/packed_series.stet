@@ -124,6 +124,7 @@ pub fn PackedSeries.unpack_buckets(self, tier: Tier) -> Buckets? {
 
 // Whether this is the packed form of a series in that tier which has counted just these samples.
 pub spec fn PackedSeries.holds(self, tier: Tier, samples: [Sample]) -> Bool {
+  opaque
   any series: Series, times: [Offset] {
     @spells(series, times) and series.buckets.tier == tier and series.holds(samples)
   }

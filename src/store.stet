@@ -17,21 +17,55 @@ pub fn add(folder: Path, readings: Batch) -> Int {
 
   claim before save(_, _) { Day.record never failed }
 
+  // Each of the batch's days is saved.
+  claim if succeeds {
+    every date, _ in readings.by_date {
+      any save(_, saved) returned _ { saved.date == date }
+    }
+  }
+
+  // All that's saved is one of the batch's days, as it was found and with its readings added.
+  claim before save(to, saved) { to == folder and is_found_day_with(readings, folder, saved) }
+
   io.make_folders(folder)
   _lock = io.lock("{folder}/")
 
   // Nothing is saved until every day has accepted its readings.
   var days = List<Day>(), added = 0
   for date, by_sensor in readings.by_date {
-    var updated = load(folder, date) catch io.Error { reason: :missing, .. } { Day.new(date) }
-    for sensor, samples in by_sensor { added += updated.record(sensor, samples) }
+    invariant days.size + _rest.size() == readings.by_date.size
+    invariant every updated in days { is_found_day_with(readings, folder, updated) }
+    invariant every other, _ in readings.by_date {
+      _rest.has(other) or days.any(updated => updated.date == other)
+    }
+
+    var updated = load_or_start(folder, date)
+    added += updated.record_all(by_sensor)
     days.push(updated)
   }
 
   // A day that got only repeats is saved too. The run that first added them may have been killed
   // before its rename was synced, and this run is about to acknowledge them.
-  for updated in days { save(folder, updated) }
+  for done, updated in days {
+    invariant save.calls.size == done
+    invariant every i in 0..done {
+      any save(_, saved) returned _ { saved.date == days[i].date }
+    }
+
+    save(folder, updated)
+  }
+
   added
+}
+
+spec fn is_found_day_with(readings: Batch, folder: Path, updated: Day) -> Bool {
+  readings.by_date.get(updated.date) is some(sent)
+    and any load_or_start(from, date) returned found {
+      from == folder
+        and date == updated.date
+        and updated.tier == found.tier
+        and updated.has_added(sent, found)
+    }
 }
 
 // The days that a rollup or a query passed over, so that one bad file can't hide the hot spots of
@@ -100,9 +134,47 @@ fn load_or_leave_out(folder: Path, date: time.Date, edit left_out: LeftOut) -> D
   }
 }
 
-fn load(folder: Path, date: time.Date) -> Day { day.decode(io.read(file_of(folder, date)), date) }
+fn load_or_start(folder: Path, date: time.Date) -> Day {
+  claim if succeeds { result.date == date }
 
-fn save(folder: Path, updated: Day) { io.save(file_of(folder, updated.date), updated.encode()) }
+  // A day only starts empty if it has no file, so one that's damaged or can't be read isn't lost.
+  claim if succeeds {
+    (any load(from, on) returned stored {
+      from == folder and on == date and identical(stored, result)
+    })
+      or (load(folder, date) failed io.Error { reason: :missing, .. }
+        and every sensor: Text { result.holds(sensor, []) })
+  }
+
+  load(folder, date) catch io.Error { reason: :missing, .. } { Day.new(date) }
+}
+
+fn load(folder: Path, date: time.Date) -> Day {
+  claim if succeeds { result.date == date }
+
+  // If the day's file is as `save` wrote it, this gives the day that was saved.
+  claim if succeeds {
+    any io.read(from, _) returned file {
+      from == file_of(folder, date) and every saved: Day {
+        if day.is_file_of(file, saved) and saved.date == date {
+          result == saved and result.keeps(saved)
+        }
+      }
+    }
+  }
+
+  day.decode(io.read(file_of(folder, date)), date)
+}
+
+fn save(folder: Path, updated: Day) {
+  claim before io.save(to, file, _) {
+    to == file_of(folder, updated.date) and day.is_file_of(file, updated)
+  }
+
+  claim if succeeds { io.save returned _ }
+
+  io.save(file_of(folder, updated.date), updated.encode())
+}
 
 fn file_of(folder: Path, date: time.Date) -> Path { "{folder}/{file_name(date)}" }
 
