@@ -57,6 +57,10 @@ History is cli.Cli { from as "--from DATE", to as "--to DATE", by as "--by" }
 claim never uses files except [files.read, io.make_folders, io.lock, io.save, io.sync]
 claim before io.save(_, _, durable) { durable }
 
+// A day is only saved by the two functions that are proved to keep its readings.
+claim never uses io.save except [store.save]
+claim never uses store.save except [store.add, store.roll_up]
+
 const exit_refused: u8 = 1
 const exit_failed: u8 = 3
 

@@ -78,6 +78,18 @@ pub fn LeftOut.is_empty(self) -> Bool { @damaged.is_empty() and @unreadable.is_e
 pub data Folded { into_hours: Int = 0, into_days: Int = 0, left_out: LeftOut = LeftOut {} }
 
 pub fn roll_up(folder: Path, keep: Retention, today: time.Date) -> Folded {
+  // All that's saved is the day that was just read, with the same readings in the tier that's due.
+  claim before save(to, saved) {
+    to == folder
+      and saved.tier == keep.tier_for(saved.date, today)
+      and last load(from, date) returned stored
+      and from == folder
+      and date == saved.date
+      and saved.keeps(stored)
+  }
+
+  claim if succeeds { io.save never failed }
+
   _lock = io.lock("{folder}/")
   var folded = Folded {}
   for date in stored_dates(folder) {
@@ -120,7 +132,14 @@ pub fn each_day(folder: Path, period: Period, visit: fn(Day) fails day.Damaged) 
 
 // Other names are left alone, such as the temporary file of a save that was killed.
 fn stored_dates(folder: Path) -> List<time.Date> {
-  io.list_names(folder).filter_map(name => time.Date.parse(try name.strip_suffix(".day")))
+  io.list_names(folder).filter_map(name => date_of(name))
+}
+
+fn date_of(name: Str) -> time.Date? { time.Date.parse(try name.strip_suffix(".day")) }
+
+// A day's own file is never passed over, and no other name is taken for it.
+pub proof fn each_day_has_one_name(date: time.Date, name: Str) {
+  claim (date_of(name) == date) == (name == file_name(date))
 }
 
 fn load_or_leave_out(folder: Path, date: time.Date, edit left_out: LeftOut) -> Day? {
