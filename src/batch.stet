@@ -2,7 +2,7 @@
 import csv
 import time
 import ./buckets { Offset, Sample, micros_per_day }
-import ./summary
+import ./summary { Temperature }
 
 pub type Readings = Map<Text, List<Sample>>
 pub data Batch { by_date: Map<time.Date, Readings> = Map(), size: Int = 0 }
@@ -47,6 +47,19 @@ fn Batch.add_row(edit self, cells: [Text]) {
   if not is_sensor_name(sensor) { fail Problem.bad_sensor }
   moment = time.parse(taken) else fail Problem.bad_time
   temperature = summary.parse_temperature(degrees) else fail Problem.bad_temperature
+  @add(sensor, moment, temperature)
+}
+
+fn Batch.add(edit self, sensor: Str, moment: Moment, temperature: Temperature) {
+  // The reading joins its sensor and the day when it was taken, and no other is changed.
+  claim every date: time.Date, name: Text {
+    before = (old self).samples_of(date, name)
+    if name == sensor and date == time.date(moment) {
+      @samples_of(date, name) == before + [Sample { at: offset_of(moment), temperature }]
+    } else {
+      @samples_of(date, name) == before
+    }
+  }
 
   edit readings = @by_date.get_or_insert(time.date(moment), Map())
   readings.get_or_insert(sensor, []).push(Sample { at: offset_of(moment), temperature })
@@ -57,4 +70,16 @@ fn is_sensor_name(name: Str) -> Bool {
   not name.is_empty() and not name.chars.any(c => c.is_unsafe_to_print())
 }
 
-fn offset_of(moment: Moment) -> Offset { moment.micros().floor_mod(micros_per_day) }
+fn offset_of(moment: Moment) -> Offset {
+  // Together with its date, this gives the moment back. `time.parse` keeps to these years.
+  claim if time.min_millis <= moment.ms() <= time.max_millis {
+    time.date(moment).start_of_day().micros() + result == moment.micros()
+  }
+
+  moment.micros().floor_mod(micros_per_day)
+}
+
+spec fn Batch.samples_of(self, date: time.Date, sensor: Str) -> [Sample] {
+  readings = @by_date.get(date) else return []
+  if readings.get(sensor) is some(samples) { samples } else { [] }
+}
