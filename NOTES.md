@@ -24,7 +24,8 @@
 - An `add` that's stopped may have stored some of its days and not others. It has acknowledged none.
 - A temperature is from -273.15 to 9999.9999, with at most four decimals. Anything else, such as a
   dead sensor's -999, refuses its batch, and is never rounded or skipped.
-- A time needs a zone, and is kept to the microsecond. One in the future is accepted.
+- A time needs a zone, and is kept to the microsecond. One in the future is accepted, but it has to
+  be in the years 0 to 9999 in UTC. A leap second counts as the second after it.
 - A sensor's name is any text without control characters, and case matters. Spaces around a cell,
   blank lines and `sensor,time,temperature` lines are ignored.
 - A stored reading can't be corrected or removed.

@@ -18,6 +18,12 @@ test "readings are grouped by their day in UTC, and by sensor" {
   expect samples_of(batch, "1969-12-31", "a") == [Sample { at: 86_399_000_000, temperature: 1 }]
 }
 
+test "case matters in a name, and a time is cut to its microsecond" {
+  batch = parse("a,2027-01-01T23:59:59.9999999Z,1\nA,2016-12-31T23:59:60Z,2\n")
+  expect samples_of(batch, "2027-01-01", "a") == [Sample { at: 86_399_999_999, temperature: 1 }]
+  expect samples_of(batch, "2017-01-01", "A") == [Sample { at: 0, temperature: 2 }]
+}
+
 expect parse("") == Batch {}
 
 fn problem_in(line: [u8]) -> Problem? {
@@ -38,6 +44,8 @@ test "a bad line is named, with what's wrong" {
   expect problem_in("a\u{1b},2027-01-01T00:00:01Z,20\n") == :bad_sensor
   expect problem_in("a,2027-01-01T00:00:01,20\n") == :bad_time
   expect problem_in("a,2027-02-30T00:00:01Z,20\n") == :bad_time
+  expect problem_in("a,9999-12-31T23:59:59-01:00,20\n") == :bad_time
+  expect problem_in("a,0000-01-01T00:00:00+01:00,20\n") == :bad_time
   expect problem_in("a,2027-01-01T00:00:01Z,-999\n") == :bad_temperature
 }
 

@@ -1,3 +1,5 @@
+import server/scenarios { CommandResult, read_file_bytes, run_command, write_file }
+import ./main as tool
 import ./summary { Summary }
 
 const new_year = time.Date { year: 2027, month: 1, day: 1 }
@@ -46,4 +48,31 @@ test "damage that the checksum misses doesn't cause a panic" (tier: Tier, at: u8
   for sensor in day.sensors() {
     _ = day.series_of(sensor) catch _ {}
   }
+}
+
+test "a day that has a good checksum but doesn't unpack is damaged to every command"
+    with scenarios {
+  file = Day { ..sample_day(:reading), tier: :hour }.encode()
+  scenarios.run(tool.main, autostart: false, () => {
+    expect run_command("db add", input: "a,2027-01-02T00:00:00Z,40\n").exit_code == 0
+    write_file("db/2027-01-01.day", file)
+    stderr = "silo: these files are damaged, and were left out: 2027-01-01.day\n"
+    expect run_command("db rollup --today 2028-01-01") == CommandResult {
+      exit_code: 3,
+      stdout: "folded 0 days into hourly summaries and 1 into daily ones\n",
+      stderr,
+    }
+
+    stdout = "sensor,span,start,count,sum,min,max,mean\na,day,2027-01-02T00:00:00Z,1,40,40,40,40\n"
+    for query in ["history a", "hot-spots --above 30"] {
+      expect run_command("db {query}") == CommandResult { exit_code: 3, stdout, stderr }
+    }
+
+    expect run_command("db add", input: "a,2027-01-01T00:00:00Z,40\n") == CommandResult {
+      exit_code: 3,
+      stderr: "silo: nothing was added: 2027-01-01.day is damaged\n",
+    }
+
+    expect read_file_bytes("db/2027-01-01.day") == file
+  })
 }

@@ -149,7 +149,7 @@ test "the first release's files still have their readings and times" with scenar
 
 test "a mistyped store or period isn't taken for an empty history" with scenarios {
   with_tool(() => {
-    expect run_command("db history a")
+    expect run_command("db {each("history a", "hot-spots --above 30", "rollup")}")
       == CommandResult { exit_code: 3, stderr: "silo: \"db/\": no such file or folder\n" }
     expect run_command("db history a --from 2027-01-02 --to 2027-01-01").exit_code == 2
   })
