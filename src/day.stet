@@ -111,7 +111,6 @@ pub fn Day.record(edit self, sensor: Str, samples: [Sample]) -> Int {
     }
   }
 
-  prove samples[..samples.size] == samples
   prove every held: [Sample] {
     if @holds(sensor, held) { counted(held, samples).size <= buckets.micros_per_day }
   } by {
@@ -156,10 +155,6 @@ pub fn Day.folded(self, tier: Tier) -> Day {
 
   var by_sensor = Map<Text, PackedSeries>()
   for sensor, _ in @by_sensor {
-    invariant every name: Text {
-      by_sensor.has(name) == (@by_sensor.has(name) and not _rest.has(name))
-    }
-
     invariant every name, packed in by_sensor {
       every held: [Sample] {
         if @holds(name, held) { packed.holds(tier, held) }
@@ -265,12 +260,14 @@ spec fn Day.has_counted(self, sensor: Str, held: [Sample], sent: [Sample]) -> Bo
     and every sample in sent { accounts_for(counted(held, sent), sample, @tier) }
 }
 
+// Whether every series stands for some samples, as all those that `record` makes do.
 spec fn Day.is_sound(self) -> Bool {
   every sensor, _ in @by_sensor {
     any held: [Sample] { @holds(sensor, held) }
   }
 }
 
+// Whether these reach the sample's temperature, and while they're raw, include the sample itself.
 pub spec fn accounts_for(held: [Sample], sample: Sample, tier: Tier) -> Bool {
   held.any(each => each.temperature >= sample.temperature)
     and (tier != :reading or held.has(sample))

@@ -34,19 +34,16 @@ pub fn pack(series: Series) -> PackedSeries {
   } by {
     buckets.has_just_these(series.buckets, samples)
     if series.buckets.tier == :reading {
+      // The buckets and the times are sorted apart, but have the same members, so they line up.
       spec starts = in_order.map(bucket => bucket.start)
       prove every at: Offset { starts.has(at) == times.has(at) }
       prove starts.strictly_sorted((a, b) => a < b)
-      prove times.strictly_sorted((a, b) => a < b)
       same_members_sorted(starts, times, (a, b) => a < b)
       buckets.raw_buckets_are_single(series.buckets, samples)
       prove packed.values.spells(series.buckets, times)
     } else {
-      prove every bucket in in_order { pack_summary(bucket).start() == bucket.start }
       prove packed.values.spells(series.buckets, times)
     }
-
-    prove packed.spells(series, times)
   }
 
   packed
@@ -86,7 +83,6 @@ pub fn PackedSeries.unpack_buckets(self, tier: Tier) -> Buckets? {
       times = try @times.unpack()
       if tier != :reading or times.size != temperatures.size { return none }
       for i, at in times {
-        invariant unpacked.tier == tier
         invariant if @times.spells(times) {
           every j in 0..i {
             unpacked.by_start.get(times[j]) == Summary.of_one(temperatures[j])
@@ -103,7 +99,6 @@ pub fn PackedSeries.unpack_buckets(self, tier: Tier) -> Buckets? {
       }
     }
     :folded(summaries) => for i, packed in summaries {
-      invariant unpacked.tier == tier
       invariant every start: Offset {
         unpacked.by_start.has(start) == summaries[..i].any(each => each.start() == start)
       }

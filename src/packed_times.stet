@@ -11,7 +11,7 @@ pub fn pack(times: [Offset]) -> PackedTimes {
 
   var unit = 0
   for done, time in times {
-    invariant 0 <= unit < 86_400_000_000
+    // The unit divides every time's distance from the first, so no gap is rounded below.
     invariant every i in 0..done { divides(unit, times[i] - times[0]) }
 
     spec before = unit
@@ -27,11 +27,8 @@ pub fn pack(times: [Offset]) -> PackedTimes {
     invariant last_gap == (gaps_of(steps).last() else 0)
     invariant every j in 0..i - 1 { gaps_of(steps)[j] * unit == times[j + 1] - times[j] }
 
-    spec before = steps
     gap = (times[i] - times[i - 1]) / unit
     proof divides_difference(unit, times[i] - times[0], times[i - 1] - times[0])
-    prove gap * unit == times[i] - times[i - 1]
-    prove gap > 0
     if gap != last_gap {
       steps.push(gap)
     } else if steps[steps.size - 1] < 0 {
@@ -40,7 +37,6 @@ pub fn pack(times: [Offset]) -> PackedTimes {
       steps.push(-1)
     }
 
-    prove gaps_of(steps) == gaps_of(before) + [gap]
     last_gap = gap
   }
 
@@ -62,10 +58,10 @@ pub fn PackedTimes.unpack(self) -> List<Offset>? {
       if @spells(packed) { times.is_prefix_of(packed) }
     }
 
+    // This step stands for one gap or several, all alike, which are the next of the whole list's.
     spec start = times.size
     spec each_gap = if step >= 0 { step } else { gaps_of(@steps[..done]).last() else 0 }
     proof gaps_of_prefix(@steps, done + 1)
-    prove @steps[..done + 1][..done] == @steps[..done]
     prove gaps_of(@steps[..done + 1]).size == start - 1 + max(-step, 1)
     prove every j in start - 1..start - 1 + max(-step, 1) { gaps_of(@steps)[j] == each_gap }
     prove gaps_of(@steps)[start - 1] == each_gap
@@ -74,9 +70,6 @@ pub fn PackedTimes.unpack(self) -> List<Offset>? {
     for left in min(step, -1)..0 {
       invariant times.size == start + left - min(step, -1)
       invariant at == times[times.size - 1]
-      invariant every packed: [Offset] {
-        if @spells(packed) { times.is_prefix_of(packed) }
-      }
 
       prove gaps_of(@steps)[times.size - 1] * @unit == gap
       at = try Offset.of(at + gap)
@@ -100,10 +93,9 @@ pub proof fn has_no_repeats(packed: PackedTimes, times: [Offset]) {
   claim every j in 0..times.size {
     every i in 0..j { times[i] < times[j] }
   }
-
-  prove every i in 1..times.size { times[i - 1] < times[i] }
 }
 
+// The gap between each time and the next, in units.
 spec fn gaps_of(steps: [Int]) -> [Int] {
   step = steps.last() else return []
   before = gaps_of(steps[..steps.size - 1])
@@ -123,15 +115,11 @@ spec fn divides(unit: Int, n: Int) -> Bool {
 proof fn divides_in_turn(a: Int, b: Int, c: Int) {
   require a >= 0, b >= 0, divides(a, b), divides(b, c)
   claim divides(a, c)
-
-  if a > 0 and b > 0 { prove c == a * ((b / a) * (c / b)) }
 }
 
 proof fn divides_difference(unit: Int, a: Int, b: Int) {
   require unit >= 0, a > b, divides(unit, a), divides(unit, b)
   claim unit > 0 and (a - b) / unit * unit == a - b
-
-  prove a - b == (a / unit - b / unit) * unit
 }
 
 proof fn gaps_of_prefix(steps: [Int], size: Int) {

@@ -58,6 +58,8 @@ pub fn add(folder: Path, readings: Batch) -> Int {
   added
 }
 
+// Whether this is a day of the batch as it was found in the folder, with the batch's readings
+// added.
 spec fn is_found_day_with(readings: Batch, folder: Path, updated: Day) -> Bool {
   readings.by_date.get(updated.date) is some(sent)
     and any load_or_start(from, date) returned found {
