@@ -58,21 +58,38 @@ readings) took 2 s and 670 MB of memory to add at once, 1 s to roll up from 45 M
 0.3 s at most to query. An `add` rewrites each day that it touches, so send readings in batches.
 
 ## What's proved and what's tested
-**Proved,** for one sensor's day in memory, whatever its readings are:
+**Proved of a day,** for each of its sensors and whatever their readings are:
 - Each hour's or day's summary has the exact count, sum, minimum and maximum of the readings taken
-  in it. That stays true when it's folded and when a late reading joins it.
-- A reading is counted just when its time is new. One that's sent again is never counted or refused,
-  and a new maximum is never passed over as a repeat.
+  in it. That stays true when the day is folded, and when a late reading joins it.
+- A reading is counted just when its time is new, and the other sensors are left as they were. A new
+  maximum for the day is never passed over as a repeat. Readings are only refused if two for the
+  same sensor and time differ, so it's always safe to send a counted one again.
+- The summaries, the raw temperatures and the times all come back the same from being packed, and
+  from the bytes of the day's file. No other name is taken for that file.
 - In every tier, a reading, an hour or a day is a hot spot just when it had a reading above the limit.
 
-**Also proved:** the tier that a day is due for follows the retention settings, and is raw for
-today and later. `add` acknowledges only after it has made as many saves as the batch has days, and
-none failed. No command removes a file or writes one except by a synced save of the whole.
+**Proved of the commands:**
+- Once a row's cells have been read, it's filed under its sensor, its UTC day and its time of day.
+- `add` acknowledges only after it has saved each of the batch's days, once, under that day's name.
+  Each is the day that it read, with the batch's readings added as above. It only starts a day
+  afresh if the file is missing, and saves nothing if a reading is refused.
+- `rollup` only saves the day that it has just read, with the same readings, in the tier that's due.
+  That tier follows the retention settings, and is raw for today and later.
+- Nothing else saves a day. No command removes a file, or writes one except by a synced save of the
+  whole.
 
-**Only tested:** reading CSV, writing and reading a day's file, noticing damage, choosing the days
-and sensors, locking and printing. So surviving a kill is tested and not proved. The tests try
-kills, power cuts and disk errors at the file operations of `add` and `rollup` on a simulated disk,
-run pairs of commands at once, compare the tool with a model that keeps every reading, and
-`kill -9` the built program as it works on 800,000 readings.
+**Where the proofs stop.** They're about one run, and about files as this version writes them. They
+don't say that a save is all or nothing, that a file still has what was last saved, or that runs
+take turns. So surviving a kill is tested and not proved. Nor do they say that a command succeeds.
+
+**Only tested:** reading CSV, times and temperatures; noticing damage, and carrying on past it; that
+a rollup gets to every day that's due; which days and sensors a query visits; locking; all that's
+printed, including the means and the numbers in the acknowledgment; and that the first release's
+files still read the same. The tests:
+- try kills, power cuts and disk errors at the file operations of `add` and `rollup` on a simulated
+  disk, and run pairs of commands at once;
+- compare the tool with a model that keeps every reading, over generated adds, rollups, queries,
+  kills and power cuts;
+- `kill -9` the built program as it works on 800,000 readings.
 
 **Checked at run time:** a file's checksum and date, each time that it's read, and overflow.
