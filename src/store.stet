@@ -15,7 +15,9 @@ pub fn add(folder: Path, readings: Batch) -> Int {
     save.calls.size == readings.by_date.size and io.save never failed
   }
 
+  // If a reading is refused, no day is saved, whether it comes before that reading's or after.
   claim before save(_, _) { Day.record never failed }
+  claim before Day.record(_, _, _) { save never called }
 
   // Each of the batch's days is saved.
   claim if succeeds {
