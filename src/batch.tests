@@ -54,3 +54,13 @@ test "damaged input is read or refused, with no panic" (at: u8, byte: u8) {
   input[Int(at) % input.size] = byte
   _ = parse(input) catch _ {}
 }
+
+test "the byte-order mark of a joined export isn't part of its first sensor's name" {
+  export = "\u{feff}{each("", "sensor,time,temperature\n")}a,2027-01-01T00:00:00Z,20\n"
+  expect parse(export + export).by_date.values().flat_map(readings => readings.keys()) == ["a"]
+}
+
+test "a line of spaces, or a space beside a quoted cell, doesn't refuse a batch" {
+  row = "a,2027-01-01T00:00:00Z,20\n"
+  expect parse(each(" \t\n" + row, " \"a\" , \"2027-01-01T00:00:00Z\", 20\n")) == parse(row)
+}
