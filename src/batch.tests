@@ -64,3 +64,56 @@ test "a line of spaces, or a space beside a quoted cell, doesn't refuse a batch"
   row = "a,2027-01-01T00:00:00Z,20\n"
   expect parse(each(" \t\n" + row, " \"a\" , \"2027-01-01T00:00:00Z\", 20\n")) == parse(row)
 }
+
+table Padding | text: Str {
+  unpadded    | ""
+  space       | " "
+  mixed       | " \t "
+}
+
+// How a cell, a line and a whole export are written, none of which may change what they say.
+data CellStyle { before: Padding, is_quoted: Bool, after: Padding }
+data LineStyle { blank_above: Padding?, cells: [CellStyle; 3], has_cr: Bool }
+data Export { has_mark: Bool, header: LineStyle?, rows: List<Row> }
+
+table Name | text: Str {
+  plain    | "a"
+  spaced   | "bin 1/ü"
+  heading  | "sensor"
+  comma    | "a, b"
+  inches   | "6\" deep"
+}
+
+data Row { name: Name, second: u8, degrees: u8, style: LineStyle }
+
+fn CellStyle.write(self, cell: Str) -> Text {
+  needs_quotes = cell.has(',') or cell.has('"')
+  body = if @is_quoted or needs_quotes { "\"{cell.replace("\"", "\"\"")}\"" } else { "{cell}" }
+  "{@before.text}{body}{@after.text}"
+}
+
+fn LineStyle.write(self, cells: [Text]) -> Text {
+  ending = if @has_cr { "\r\n" } else { "\n" }
+  above = if @blank_above is some(blank) { blank.text + ending } else { "" }
+  above + List.filled_by(3, i => @cells[i].write(cells[i])).join(",") + ending
+}
+
+test "however exports are written and joined, they give just their readings" (exports: [Export]) {
+  var input = "", expected = Batch {}
+  for export in exports {
+    if export.has_mark { input.add("\u{feff}") }
+    if export.header is some(style) { input.add(style.write(["sensor", "time", "temperature"])) }
+    for row in export.rows {
+      moment = Moment.from_seconds(row.second)
+      input.add(row.style.write([row.name.text, "{moment}", "{row.degrees}"]))
+      expected.add(
+        row.name.text,
+        moment,
+        summary.parse_temperature("{row.degrees}") else panic("it's a byte"),
+      )
+    }
+  }
+
+  // An empty export may leave a mark on the last line, and that line needs its newline too.
+  expect parse(input + "\n") == expected
+}
