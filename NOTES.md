@@ -27,7 +27,8 @@
 - A time needs a zone, and is kept to the microsecond. One in the future is accepted, but it has to
   be in the years 0 to 9999 in UTC. A leap second counts as the second after it.
 - A sensor's name is any text without control characters, and case matters. Spaces around a cell,
-  blank lines and `sensor,time,temperature` lines are ignored.
+  blank lines, byte-order marks and `sensor,time,temperature` lines are ignored wherever they are,
+  so exports can be joined.
 - A stored reading can't be corrected or removed.
 - A late reading for a day that has no file yet stays raw until the next rollup.
 - A longer retention, or a clock that goes back, doesn't unfold a day.

@@ -19,6 +19,8 @@ pub table Problem | message: Literal {
 
 pub data BadLine { line: Int, problem: Problem }
 
+const byte_order_mark = "\u{feff}"
+
 pub fn parse(input: [u8]) -> Batch {
   // A writer that died may have left "3" of "35.2", which couldn't be corrected once it's stored.
   if not input.is_empty() and input.last() != '\n' {
@@ -26,6 +28,17 @@ pub fn parse(input: [u8]) -> Batch {
   }
 
   text = input.utf8() else fail BadLine { line: first_line_not_utf8(input), problem: :not_utf8 }
+
+  // Most input is strict CSV already, and a large batch is worth not copying.
+  if not text.has('"') and not text.contains(byte_order_mark) { return parse_strict(text) }
+
+  // Each of several joined exports may begin with a mark. One that was left in a name would make
+  // another sensor that looks the same.
+  unmarked = text.replace(byte_order_mark, "")
+  parse_strict(csv.repair(unmarked, ',', csv.Leniency { trim_around_quotes: true }))
+}
+
+fn parse_strict(text: Str) -> Batch {
   var rows = csv.reader(text, ','), batch = Batch {}
   while rows.next() catch e { fail BadLine { line: e.line, problem: :not_csv } } {
     batch.add_row(rows.row) catch problem { fail BadLine { line: rows.line, problem } }
@@ -42,6 +55,7 @@ fn first_line_not_utf8(input: [u8]) -> Int {
 
 // A header is skipped wherever it is, so that several exports can be joined into one input.
 fn Batch.add_row(edit self, cells: [Text]) {
+  if cells is [only] and only.is_blank() { return }
   [sensor, taken, degrees] = cells.map(cell => cell.trim()) else fail Problem.bad_cells
   if sensor == "sensor" and taken == "time" and degrees == "temperature" { return }
   if not is_sensor_name(sensor) { fail Problem.bad_sensor }
