@@ -193,6 +193,25 @@ test "after a rollup, a late reading joins its hour or day, and a repeat doesn't
   })
 }
 
+test "a batch that contradicts itself or the store is refused in every tier" with scenarios {
+  // The hour and the day already range from 20 to 35.5, and 08:10 has 20.
+  (contradiction, minute) = each(
+    ("a,2027-01-01T08:20:00Z,21\na,2027-01-01T08:20:00Z,35\n", 20),
+    ("a,2027-01-01T08:20:00Z,50\na,2027-01-01T08:10:00Z,45\n", 10),
+  )
+  with_tool(() => {
+    _ = silo("add in")
+    _ = silo(each(rollups))
+    before = silo(details)
+    expect run_command("db add", input: contradiction) == CommandResult {
+      exit_code: 1,
+      stderr: "silo: nothing was added: a has another temperature at 2027-01-01T08:{minute}:00Z\n",
+    }
+
+    expect silo(details) == before
+  })
+}
+
 test "a rollup goes by the clock, and leaves today alone" with scenarios {
   with_tool(() => {
     _ = silo("add", "a,{Clock.now()},20\na,{Clock.now() - 24h},21\n")
