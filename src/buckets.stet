@@ -174,6 +174,13 @@ pub spec fn Buckets.describes(self, samples: [Sample]) -> Bool {
   }
 }
 
+// Whether the sample is neither colder nor hotter than all that were taken in its bucket's time.
+pub spec fn is_in_range(held: [Sample], sample: Sample, tier: Tier) -> Bool {
+  near = in_bucket(held, tier, tier.bucket_start(sample.at))
+  near.any(each => each.temperature <= sample.temperature)
+    and near.any(each => each.temperature >= sample.temperature)
+}
+
 spec fn temperatures(samples: [Sample]) -> [Temperature] {
   samples.map(sample => sample.temperature)
 }

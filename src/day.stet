@@ -5,7 +5,7 @@ import time
 import ./batch { Readings }
 import ./buckets { Buckets, Offset, Sample, Tier }
 import ./packed_series { PackedSeries }
-import ./series { Series, counted }
+import ./series { Series, counted, is_consistent }
 
 // A file has this mark, the day, and a CRC-32 of both.
 const file_mark = "silo day 1\n"
@@ -71,6 +71,11 @@ pub fn Day.record(edit self, sensor: Str, samples: [Sample]) -> Int {
     if succeeds and (old self).holds(sensor, held) {
       every sample in samples { accounts_for(counted(held, samples), sample, @tier) }
     }
+  }
+
+  // Samples are refused whenever they, or what's kept of the day, show one of them to be wrong.
+  claim every held: [Sample] {
+    if succeeds and (old self).holds(sensor, held) { is_consistent(held, samples, @tier) }
   }
 
   // Samples are only refused if two for the same time differ.
@@ -257,6 +262,7 @@ pub spec fn Day.has_added(self, sent: Readings, earlier: Day) -> Bool {
 
 spec fn Day.has_counted(self, sensor: Str, held: [Sample], sent: [Sample]) -> Bool {
   @holds(sensor, counted(held, sent))
+    and is_consistent(held, sent, @tier)
     and every sample in sent { accounts_for(counted(held, sent), sample, @tier) }
 }
 

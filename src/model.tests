@@ -48,7 +48,8 @@ data Reading {
   zone: Zone,
 }
 
-// Two readings seldom share an hour by chance, so some are made from one that's stored.
+// Two readings seldom share an hour by chance, so some are made from one that's stored, or that's
+// earlier in their batch.
 type Sent =
   | fresh(Reading)
   | same_hour(stored: u8, Past, Degrees)
@@ -134,31 +135,43 @@ fn ModelDay.rows(self, by: Span, is_wanted: fn(Reading) -> Bool) -> Text {
 
 fn Model.readings(self) -> List<Reading> { @days.flat_map(day => day.readings) }
 
-fn Model.reading_for(self, sent: Sent) -> Reading? {
-  stored = @readings()
-  match sent {
-    :fresh(reading) => reading
-    _ if stored.is_empty() => none
-    :same_hour(at, past, degrees) => Reading { ..stored[Int(at) % stored.size], past, degrees }
-    :same_time(at, degrees, zone) => Reading { ..stored[Int(at) % stored.size], degrees, zone }
+fn Model.batch_of(self, lines: [Sent]) -> List<Reading> {
+  var batch = List<Reading>()
+  for sent in lines {
+    known = batch.reversed() + @readings()
+    batch.push(match sent {
+      :fresh(reading) => reading
+      _ if known.is_empty() => continue
+      :same_hour(at, past, degrees) => Reading { ..known[Int(at) % known.size], past, degrees }
+      :same_time(at, degrees, zone) => Reading { ..known[Int(at) % known.size], degrees, zone }
+    })
   }
+
+  batch
+}
+
+// Whether the reading's time has another temperature in its batch, or is seen to have in the store.
+fn Model.contradicts(self, reading: Reading, batch: [Reading]) -> Bool {
+  sent = ModelDay { readings: batch }.units_with(reading, :reading)
+  if sent.any(units => units != reading.degrees.units) { return true }
+  day = @days[reading.day]
+  if day.units_with(reading, :reading).is_empty() { return false }
+  near = day.units_with(reading, day.span)
+  not near[0] <= reading.degrees.units <= near[near.size - 1]
 }
 
 // Returns what the tool prints, which is nothing if it refuses the batch.
 fn Model.add(edit self, sent: [Reading]) -> Text {
-  var days = copy @days, added = 0
+  if sent.any(reading => @contradicts(reading, sent)) { return "" }
+  var added = 0
   for reading in sent {
-    edit day = days[reading.day]
+    edit day = @days[reading.day]
     if day.units_with(reading, :reading).is_empty() {
       day.readings.push(reading)
       added += 1
     }
-
-    near = day.units_with(reading, day.span)
-    if not near[0] <= reading.degrees.units <= near[near.size - 1] { return "" }
   }
 
-  @days = days
   for reading in sent { @earlier[reading.day].clear() }
   "added {added} reading{if added == 1 { "" } else { "s" }}, {sent.size - added} already stored\n"
 }
@@ -257,14 +270,13 @@ fn check_kill(edit model: Model, command: Str, after: Syncs, finished: Model, ex
 
 fn check_step(edit model: Model, step: Step) {
   match step {
-    :add(first, more) =>
-      check_add(edit model, (more + [first]).filter_map(sent => model.reading_for(sent)))
+    :add(first, more) => check_add(edit model, model.batch_of(more + [first]))
     :send_all_again(zone) =>
       check_add(edit model, model.readings().reversed().map(each => Reading { ..each, zone }))
     :rollup(keep) => expect run_command(keep.command())
       == CommandResult { stdout: model.roll_up(keep) }
     :killed_add(sent, after) => {
-      readings = sent.filter_map(each => model.reading_for(each))
+      readings = model.batch_of(sent)
       write_file("in", csv_of(readings))
       var finished = copy model
       expected = finished.add(readings)

@@ -78,6 +78,15 @@ pub spec fn counted(held: [Sample], sent: [Sample]) -> [Sample] {
   if before.any(each => each.at == latest.at) { before } else { before + [latest] }
 }
 
+// Whether `sent` has one temperature for each time, and for a time that's held, one that's within
+// the range of its bucket. The order of the samples makes no difference.
+pub spec fn is_consistent(held: [Sample], sent: [Sample], tier: Tier) -> Bool {
+  every sample in sent {
+    (every other in sent { if other.at == sample.at { other == sample } })
+      and if held.any(each => each.at == sample.at) { buckets.is_in_range(held, sample, tier) }
+  }
+}
+
 // No two of the samples share a microsecond, so they fit in a list.
 pub proof fn fits_in_a_day(series: Series, samples: [Sample]) {
   require series.holds(samples)
