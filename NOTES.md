@@ -6,8 +6,9 @@
   instant, and a repeat isn't counted. To know a repeat after a rollup, the store discards the
   folded temperatures but keeps the times at which they were taken. Is that enough discarding?
 - **What if a repeat has another temperature?** It's refused, since storing it would count one
-  instant twice, and ignoring it could lose a maximum. After a rollup that can only be seen if the
-  temperature is outside its summary's range. One inside the range is taken for a repeat.
+  instant twice, and ignoring it could lose a maximum. Within one batch that's always seen. Against
+  a reading that's been folded, it's only seen if the temperature is outside the range that its
+  summary had before the batch. One inside the range is taken for a repeat.
 - **Whose day is a day?** Hours and days are in UTC. A manager far from Greenwich may want local
   days, which can't be worked out from days that are already folded.
 

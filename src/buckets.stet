@@ -78,24 +78,7 @@ pub fn Buckets.hot_spots(self, limit: Temperature) -> List<Bucket> {
 // Whether the sample's temperature is within the range of the bucket for its time.
 pub fn Buckets.covers(self, sample: Sample) -> Bool {
   claim every samples: [Sample] {
-    if @describes(samples) and samples.has(sample) { result }
-  }
-
-  claim every samples: [Sample] {
-    if @describes(samples) and result {
-      any held in samples { held.temperature >= sample.temperature }
-    }
-  }
-
-  claim every samples: [Sample] {
-    if @describes(samples) and result and @tier == :reading {
-      any held in samples {
-        held.at == sample.at and held.temperature >= sample.temperature
-      }
-        and any held in samples {
-          held.at == sample.at and held.temperature <= sample.temperature
-        }
-    }
+    if @describes(samples) { result == is_in_range(samples, sample, @tier) }
   }
 
   @by_start.get(@tier.bucket_start(sample.at)) is some(summary)

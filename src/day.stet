@@ -71,6 +71,8 @@ pub fn Day.record(edit self, sensor: Str, samples: [Sample]) -> Int {
     if succeeds and (old self).holds(sensor, held) {
       every sample in samples { accounts_for(counted(held, samples), sample, @tier) }
     }
+  } by {
+    consistent_samples_are_accounted_for(held, samples, @tier)
   }
 
   // Samples are refused whenever they, or what's kept of the day, show one of them to be wrong.
@@ -88,15 +90,16 @@ pub fn Day.record(edit self, sensor: Str, samples: [Sample]) -> Int {
   }
 
   var updated = @series_of(sensor), added = 0
+  if updated.first_conflict(samples) is some(sample) {
+    fail Conflict { sensor, date: @date, at: sample.at }
+  }
+
   for done, sample in samples {
     invariant updated.buckets.tier == @tier
     invariant every held: [Sample] {
       if @holds(sensor, held) {
         updated.holds(counted(held, samples[..done]))
           and added == counted(held, samples[..done]).size - held.size
-          and every earlier in samples[..done] {
-            accounts_for(counted(held, samples[..done]), earlier, @tier)
-          }
       }
     }
 
@@ -109,11 +112,7 @@ pub fn Day.record(edit self, sensor: Str, samples: [Sample]) -> Int {
     }
 
     prove samples[..done + 1][..done] == samples[..done]
-    match updated.record(sample) {
-      :added => added += 1
-      :repeat => {}
-      :conflict => fail Conflict { sensor, date: @date, at: sample.at }
-    }
+    if updated.record(sample) { added += 1 }
   }
 
   prove every held: [Sample] {
@@ -277,4 +276,9 @@ spec fn Day.is_sound(self) -> Bool {
 pub spec fn accounts_for(held: [Sample], sample: Sample, tier: Tier) -> Bool {
   held.any(each => each.temperature >= sample.temperature)
     and (tier != :reading or held.has(sample))
+}
+
+proof fn consistent_samples_are_accounted_for(held: [Sample], sent: [Sample], tier: Tier) {
+  require held.all_distinct(sample => sample.at), is_consistent(held, sent, tier)
+  claim every sample in sent { accounts_for(counted(held, sent), sample, tier) }
 }

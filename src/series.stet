@@ -1,12 +1,10 @@
 // One sensor's day, in which each reading counts once however often it's sent.
 import ./buckets { Buckets, Offset, Sample, Tier, micros_per_day }
+import ./summary { Temperature }
 
 // `times` has the time of every reading, even one that has been folded. Without it, a reading that
 // was sent again after a rollup would look like a late one.
 pub data Series { buckets: Buckets, times: Set<Offset> }
-
-// A conflict is another temperature for a time that already has one.
-pub type Outcome = added | repeat | conflict
 
 pub fn Series.new(tier: Tier) -> Series {
   claim result.buckets.tier == tier and result.holds([])
@@ -14,40 +12,50 @@ pub fn Series.new(tier: Tier) -> Series {
   Series { buckets: Buckets.new(tier), times: Set() }
 }
 
-pub fn Series.record(edit self, sample: Sample) -> Outcome {
+// Finds a sample whose time has another temperature, among the samples or here. Ask before any is
+// recorded, since a folded bucket loses their temperatures and widens to take them in.
+pub fn Series.first_conflict(self, samples: [Sample]) -> Sample? {
+  claim every held: [Sample] {
+    if @holds(held) {
+      (result is none) == is_consistent(held, samples, @buckets.tier)
+    }
+  }
+
+  var sent = Map<Offset, Temperature>()
+  for done, sample in samples {
+    invariant every earlier in samples[..done] {
+      sent.get(earlier.at) == earlier.temperature
+        and if @times.has(earlier.at) { @buckets.covers(earlier) }
+    }
+
+    invariant every at, temperature in sent { samples.has(Sample { at, temperature }) }
+
+    if sent.get_or_insert(sample.at, sample.temperature) != sample.temperature { return sample }
+    if @times.has(sample.at) and not @buckets.covers(sample) { return sample }
+  }
+
+  none
+}
+
+// Returns whether the sample was counted.
+pub fn Series.record(edit self, sample: Sample) -> Bool {
   claim @buckets.tier == old @buckets.tier
 
   // A reading is counted if its time is new, and otherwise nothing changes.
   claim every held: [Sample] {
     if (old self).holds(held) {
       if held.any(each => each.at == sample.at) {
-        result != :added and @holds(held)
+        not result and @holds(held)
       } else {
-        result == :added and @holds(held + [sample])
+        result and @holds(held + [sample])
       }
     }
   }
 
-  // It's always safe to send a reading again.
-  claim every held: [Sample] {
-    if (old self).holds(held) and held.has(sample) { result == :repeat }
-  }
-
-  // A new maximum is never passed over as a repeat. Until it's folded, nor is any other reading.
-  claim every held: [Sample] {
-    if (old self).holds(held) and result == :repeat {
-      held.any(each => each.temperature >= sample.temperature)
-        and (@buckets.tier != :reading or held.has(sample))
-    }
-  }
-
-  if @times.has(sample.at) {
-    return if @buckets.covers(sample) { :repeat } else { :conflict }
-  }
-
+  if @times.has(sample.at) { return false }
   @times.add(sample.at)
   @buckets.add(sample)
-  :added
+  true
 }
 
 pub fn Series.fold(edit self, tier: Tier) {
@@ -82,8 +90,9 @@ pub spec fn counted(held: [Sample], sent: [Sample]) -> [Sample] {
 // the range of its bucket. The order of the samples makes no difference.
 pub spec fn is_consistent(held: [Sample], sent: [Sample], tier: Tier) -> Bool {
   every sample in sent {
-    (every other in sent { if other.at == sample.at { other == sample } })
-      and if held.any(each => each.at == sample.at) { buckets.is_in_range(held, sample, tier) }
+    (every other in sent {
+      if other.at == sample.at { other == sample }
+    }) and if held.any(each => each.at == sample.at) { buckets.is_in_range(held, sample, tier) }
   }
 }
 
