@@ -1,4 +1,5 @@
 // These tests run the real main on a simulated machine.
+import file_details
 import server/scenarios {
   CommandResult, check_all_or_nothing, check_concurrent, main_host, power_loss, read_file,
   read_file_bytes, remove_file, run_command, set_disk_fault, write_file,
@@ -356,6 +357,25 @@ test "add doesn't take a day that can't be read for an empty one" with scenarios
       == CommandResult { exit_code: 3, stderr: "silo: \"db/2027-01-02.day\": access is denied\n" }
     deny([])
     expect silo(details) == before
+  })
+}
+
+fn make_read_only(path: Path) { file_details.chmod(path, 0o444) }
+
+test "a read-only day doesn't keep a rollup from later days, or hide a damaged one" with scenarios {
+  with_tool(() => {
+    add_four_days()
+    write_file("db/2027-01-01.day", "junk")
+    make_read_only("db/2027-01-02.day")
+    expect run_command("db rollup --today 2028-01-01") == CommandResult {
+      exit_code: 3,
+      stdout: "folded 0 days into hourly summaries and 2 into daily ones\n",
+      stderr: """
+        silo: this file can't be saved: "db/2027-01-02.day": access is denied
+        silo: these files are damaged, and were left out: 2027-01-01.day
+
+        """,
+    }
   })
 }
 
