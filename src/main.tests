@@ -379,6 +379,35 @@ test "a read-only day doesn't keep a rollup from later days, or hide a damaged o
   })
 }
 
+type Trouble = untroubled | damaged | unreadable | read_only
+
+test "a rollup folds each day that it can, and names each other" (troubles: [Trouble; 4])
+    with scenarios {
+  with_tool(() => {
+    add_four_days()
+    for i, date in four_days {
+      match troubles[i] {
+        :untroubled => {}
+        :damaged => write_file("db/{date}.day", "junk")
+        :unreadable => replace_with_folder("db/{date}.day")
+        :read_only => make_read_only("db/{date}.day")
+      }
+    }
+
+    outcome = run_command("db rollup --today 2028-01-01")
+    folded = troubles.count(trouble => trouble == :untroubled)
+    expect outcome.stdout == "folded 0 days into hourly summaries and {folded} into daily ones\n"
+    expect outcome.exit_code == if folded == 4 { 0 } else { 3 }
+
+    history = run_command("db history a").stdout
+    for i, date in four_days {
+      expect outcome.stderr.contains(date) == (troubles[i] != :untroubled)
+      expect history.contains("a,day,{date}T00:00:00Z,1,40,") == (troubles[i] == :untroubled)
+      expect history.contains("a,reading,{date}T08:00:00Z,1,40,") == (troubles[i] == :read_only)
+    }
+  })
+}
+
 test "a rollup stops at a day that can't be saved" with scenarios {
   with_tool(() => {
     add_four_days()
