@@ -38,4 +38,4 @@
 - An unknown sensor has an empty history, but a query or a rollup of a missing folder fails.
 - An `add` that touches a damaged or unreadable day adds nothing. Restore that file, or move it away
   to start the day again. A day whose file has been deleted looks like a day with no readings.
-- A rollup stops at a day that it can't save, as on a full disk. The days before it stay folded.
+- A rollup needs room for a day's new file, so it can't free space on a disk that's already full.

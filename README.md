@@ -43,8 +43,8 @@ Both queries take `--from DATE` and `--to DATE`, which are included, and `--by r
 `day`. A day that's already folded further is shown as it's kept, and `span` says which it is.
 
 The exit code is 1 if readings are refused, 2 for a wrong command line, and 3 if a file is damaged
-or can't be read or written. A rollup or a query names each day that's damaged or can't be read, and
-still does the others.
+or can't be read or written. A rollup or a query names each such day that it meets, and still does
+the others. A rollup doesn't look at the days that stay raw.
 
 ## How it's stored
 Each day is one checksummed file, such as `2026-03-01.day`, which is only ever replaced whole by a

@@ -132,6 +132,10 @@ fn complain_of_left_out(days: store.LeftOut) -> u8 {
     _ = complain(exit_failed, "this file can't be read, and was left out: {error}")
   }
 
+  for error in days.unsaved {
+    _ = complain(exit_failed, "this file can't be saved: {error}")
+  }
+
   if not days.damaged.is_empty() {
     names = days.damaged.map(store.file_name).join(", ")
     _ = complain(exit_failed, "these files are damaged, and were left out: {names}")

@@ -408,13 +408,19 @@ test "a rollup folds each day that it can, and names each other" (troubles: [Tro
   })
 }
 
-test "a rollup stops at a day that can't be saved" with scenarios {
+test "a rollup on a full disk names each day, and changes none" with scenarios {
   with_tool(() => {
     add_four_days()
     before = silo(details)
     set_disk_fault(:full)
-    expect run_command("db rollup --today 2028-01-01")
-      == CommandResult { exit_code: 3, stderr: "silo: \"db/2027-01-01.day\": the disk is full\n" }
+    expect run_command("db rollup --today 2028-01-01") == CommandResult {
+      exit_code: 3,
+      stdout: "folded 0 days into hourly summaries and 0 into daily ones\n",
+      stderr: four_days
+        .map(date => "silo: this file can't be saved: \"db/{date}.day\": the disk is full\n")
+        .join(""),
+    }
+
     set_disk_fault(:ok)
     expect silo(details) == before
   })

@@ -74,11 +74,17 @@ spec fn is_found_day_with(readings: Batch, folder: Path, updated: Day) -> Bool {
 
 // The days that a rollup or a query passed over, so that one bad file can't hide the hot spots of
 // every other day, or keep them from being folded.
-pub data LeftOut { damaged: List<time.Date> = [], unreadable: List<io.Error> = [] }
+pub data LeftOut {
+  damaged: List<time.Date> = [],
+  unreadable: List<io.Error> = [],
+  unsaved: List<io.Error> = [],
+}
 
-pub fn LeftOut.is_empty(self) -> Bool { @damaged.is_empty() and @unreadable.is_empty() }
+pub fn LeftOut.is_empty(self) -> Bool {
+  @damaged.is_empty() and @unreadable.is_empty() and @unsaved.is_empty()
+}
 
-// How many days a rollup has folded into each tier, and which it had to leave as they were.
+// How many days a rollup has folded into each tier, and which it couldn't fold.
 pub data Folded { into_hours: Int = 0, into_days: Int = 0, left_out: LeftOut = LeftOut {} }
 
 pub fn roll_up(folder: Path, keep: Retention, today: time.Date) -> Folded {
@@ -92,7 +98,8 @@ pub fn roll_up(folder: Path, keep: Retention, today: time.Date) -> Folded {
       and saved.keeps(stored)
   }
 
-  claim if succeeds { io.save never failed }
+  // A save that fails is always reported.
+  claim if succeeds and result.left_out.unsaved.is_empty() { io.save never failed }
 
   _lock = io.lock("{folder}/")
   var folded = Folded {}
@@ -107,7 +114,11 @@ pub fn roll_up(folder: Path, keep: Retention, today: time.Date) -> Folded {
     }
 
     // One save both writes the summaries and discards what they replace.
-    save(folder, coarser)
+    save(folder, coarser) catch error {
+      folded.left_out.unsaved.push(error)
+      continue
+    }
+
     if tier == :hour { folded.into_hours += 1 } else { folded.into_days += 1 }
   }
 
