@@ -236,6 +236,16 @@ test "a day with a hot spot is reported in every tier" with scenarios {
   })
 }
 
+test "every hot sensor of a day is reported, in order of name" with scenarios {
+  sensors = List.filled_by(40, depth => "bin/{depth.zero_pad(2)}")
+  with_tool(() => {
+    _ = silo("add", sensors.reversed().map(name => "{name},2027-01-01T08:00:00Z,40\n").join(""))
+    _ = silo(each(rollups))
+    expect silo("hot-spots --above 30")
+      == header + sensors.map(name => "{name},day,2027-01-01T00:00:00Z,1,40,40,40,40\n").join("")
+  })
+}
+
 test "a hot spot can be narrowed down as far as its tier allows" with scenarios {
   with_tool(() => {
     _ = silo("add in")
