@@ -95,7 +95,6 @@ pub fn Day.record(edit self, sensor: Str, samples: [Sample]) -> Int {
   }
 
   for done, sample in samples {
-    invariant updated.buckets.tier == @tier
     invariant every held: [Sample] {
       if @holds(sensor, held) {
         updated.holds(counted(held, samples[..done]))
