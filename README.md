@@ -33,9 +33,11 @@ Each follows the store's folder, which `add` creates. Hours and days are in UTC.
   standard input. Its `added` line is the acknowledgment. **If you don't get that line, send the
   readings again.** A sensor has one reading at each instant, and a repeat isn't counted, even after
   a rollup. Nothing is added if a line is bad, the last line has no newline, or a reading
-  contradicts another for the same sensor and time.
+  contradicts another for the same sensor and time. A folded reading's temperature is gone, so
+  another for its time passes for a repeat if it's within the summary's range.
 - **`rollup`** keeps raw readings for today and the 7 days before it (`--raw-days`), hours for the
-  90 days before it (`--hourly-days`), and days forever.
+  90 days before it (`--hourly-days`), and days forever. Folding can't be undone, so take care with
+  `--today`, which stands in for the clock.
 - **`history SENSOR`** prints a sensor's rows, oldest first, in as much detail as is kept.
 - **`hot-spots --above DEGREES`** prints each sensor's days that had a reading above DEGREES.
 
@@ -49,21 +51,25 @@ the others. A rollup doesn't look at the days that stay raw.
 ## How it's stored
 Each day is one checksummed file, such as `2026-03-01.day`, which is only ever replaced whole by a
 synced rename. The rename that puts a day's summaries in place also discards what they replace, so
-there's no journal and no recovery step. Commands take turns by a lock on the folder.
+there's no journal and no recovery step. Commands take turns by a lock on the folder, which queries
+share. An `add` or a rollup waits until no query is running.
 
 A rollup discards temperatures but keeps their times, to know a repeat from a late reading. Those
 take a few bytes a day for a sensor that keeps to a schedule, and about two bytes a reading if it's
 a few seconds off each time. A year of 200 punctual sensors at ten-minute intervals (10.5 million
-readings) took 2 s and 670 MB of memory to add at once, 1 s to roll up from 45 MB to 10 MB, and
-0.3 s at most to query. An `add` rewrites each day that it touches, so send readings in batches.
+readings) took 3 s and 670 MB of memory to add at once, 1 s to roll up from 45 MB to 10 MB, and
+0.3 s at most to query. Input with quotes or a byte-order mark takes about 60% more time and memory.
+An `add` rewrites each day that it touches, so send readings in batches.
 
 ## What's proved and what's tested
 **Proved of a day,** for each of its sensors and whatever their readings are:
 - Each hour's or day's summary has the exact count, sum, minimum and maximum of the readings taken
   in it. That stays true when the day is folded, and when a late reading joins it.
 - A reading is counted just when its time is new, and the other sensors are left as they were. A new
-  maximum for the day is never passed over as a repeat. Readings are only refused if two for the
-  same sensor and time differ, so it's always safe to send a counted one again.
+  maximum for the day is never passed over as a repeat.
+- Readings are refused if two in the batch differ for one time, or if one for a stored time is
+  outside the range that's kept for it. They're only refused if two for the same time really differ,
+  so it's always safe to send a counted one again.
 - The summaries, the raw temperatures and the times all come back the same from being packed, and
   from the bytes of the day's file. No other name is taken for that file.
 - In every tier, a reading, an hour or a day is a hot spot just when it had a reading above the limit.
@@ -74,7 +80,8 @@ readings) took 2 s and 670 MB of memory to add at once, 1 s to roll up from 45 M
   Each is the day that it read, with the batch's readings added as above. It only starts a day
   afresh if the file is missing, and saves nothing if a reading is refused.
 - `rollup` only saves the day that it has just read, with the same readings, in the tier that's due.
-  That tier follows the retention settings, and is raw for today and later.
+  That tier follows the retention settings, and is raw for the day that it's given as today, and
+  later. It reports any save that fails.
 - Nothing else saves a day. No command removes a file, or writes one except by a synced save of the
   whole.
 
@@ -82,10 +89,10 @@ readings) took 2 s and 670 MB of memory to add at once, 1 s to roll up from 45 M
 don't say that a save is all or nothing, that a file still has what was last saved, or that runs
 take turns. So surviving a kill is tested and not proved. Nor do they say that a command succeeds.
 
-**Only tested:** reading CSV, times and temperatures; noticing damage, and carrying on past it; that
-a rollup gets to every day that's due; which days and sensors a query visits; locking; all that's
-printed, including the means and the numbers in the acknowledgment; and that the first release's
-files still read the same. The tests:
+**Only tested:** reading CSV, times and temperatures; that options and the clock reach the proved
+code; noticing damage, and carrying on past it; that a rollup gets to every day that's due; which
+days and sensors a query visits; locking; all that's printed, including the means and the numbers in
+the acknowledgment; and that the first release's files still read the same. The tests:
 - try kills, power cuts and disk errors at the file operations of `add` and `rollup` on a simulated
   disk, and run pairs of commands at once;
 - compare the tool with a model that keeps every reading, over generated adds, rollups, queries,
