@@ -18,9 +18,9 @@
   folds every day for good, today included. Totals and maximums survive.
 - **Should a missing file be noticed?** A deleted day, or an empty folder in place of the store, has
   no hot spots and gives no warning. Noticing would take a list of the days that should be there.
-- **What about a faulty sensor?** Its -999 refuses the whole batch, hot readings and all, and a false
-  85 is a hot spot for good. The alternatives are to skip and report bad lines, and a command that
-  withdraws a raw reading.
+- **What about a faulty sensor?** Its -999 refuses the whole batch, hot readings and all, and a
+  false 85 is a hot spot for good. The alternatives are to skip and report bad lines, and a command
+  that withdraws a raw reading.
 
 ## Rules that must always hold
 1. A reading that was acknowledged is never lost, whenever the program is killed.
@@ -40,8 +40,8 @@
   be in the years 0 to 9999 in UTC. A leap second counts as the second after it.
 - A sensor's name is any text without control characters or direction marks. It's compared byte for
   byte, so case matters, and so does a no-break space or the way that an accent is encoded.
-- Spaces around a cell, blank lines, byte-order marks and `sensor,time,temperature` lines are ignored
-  wherever they are, so exports can be joined.
+- Spaces around a cell, blank lines, byte-order marks and `sensor,time,temperature` lines are
+  ignored wherever they are, so exports can be joined.
 - A stored reading can't be corrected or removed.
 - A late reading for a day that has no file yet stays raw until the next rollup.
 - A longer retention, or a clock that goes back, doesn't unfold a day.

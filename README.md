@@ -72,7 +72,8 @@ An `add` rewrites each day that it touches, so send readings in batches.
   so it's always safe to send a counted one again.
 - The summaries, the raw temperatures and the times all come back the same from being packed, and
   from the bytes of the day's file. No other name is taken for that file.
-- In every tier, a reading, an hour or a day is a hot spot just when it had a reading above the limit.
+- In every tier, a reading, an hour or a day is a hot spot just when it had a reading above the
+  limit.
 
 **Proved of the commands:**
 - Once a row's cells have been read, it's filed under its sensor, its UTC day and its time of day.
@@ -81,7 +82,7 @@ An `add` rewrites each day that it touches, so send readings in batches.
   afresh if the file is missing, and saves nothing if a reading is refused.
 - `rollup` only saves the day that it has just read, with the same readings, in the tier that's due.
   That tier follows the retention settings, and is raw for the day that it's given as today, and
-  later. It reports any save that fails.
+  later.
 - Nothing else saves a day. No command removes a file, or writes one except by a synced save of the
   whole.
 
