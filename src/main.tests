@@ -1,5 +1,6 @@
 // These tests run the real main on a simulated machine.
 import file_details
+import time
 import server/scenarios {
   CommandResult, check_all_or_nothing, check_concurrent, main_host, power_loss, read_file,
   read_file_bytes, remove_file, run_command, set_disk_fault, write_file,
@@ -219,6 +220,18 @@ test "a rollup goes by the clock, and leaves today alone" with scenarios {
     expect run_command("db rollup --hourly-days 0").exit_code == 2
     expect silo("rollup --raw-days 0 --hourly-days 0")
       == "folded 0 days into hourly summaries and 1 into daily ones\n"
+  })
+}
+
+test "a mistyped --today is refused, and folds nothing" with scenarios {
+  with_tool(() => {
+    _ = silo("add in")
+    before = silo(details)
+    outcome = run_command("db rollup --today 2207-01-06")
+    expect outcome.exit_code == 2 and outcome.stdout == ""
+    expect outcome.stderr.contains("--today")
+      and outcome.stderr.contains("{time.date(Clock.now())}")
+    expect silo(details) == before
   })
 }
 
