@@ -114,6 +114,12 @@ fn print_outcome(output: Str, left_out: store.LeftOut) {
 }
 
 fn run(options: Options) {
+  // Whatever the options, only `add` saves the clock's own day or a later one.
+  claim before store.save(_, saved) {
+    options.command is :add(..)
+      or (last Clock.now() returned now and saved.date.day_number() < time.date(now).day_number())
+  }
+
   folder = options.store.path()
   match options.command {
     :add(file) => add(folder, file?.path())

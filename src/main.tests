@@ -2,8 +2,8 @@
 import file_details
 import time
 import server/scenarios {
-  CommandResult, check_all_or_nothing, check_concurrent, main_host, power_loss, read_file,
-  read_file_bytes, remove_file, run_command, set_disk_fault, write_file,
+  CommandResult, check_all_or_nothing, check_concurrent, checkpoint, main_host, move_clock,
+  power_loss, read_file, read_file_bytes, remove_file, run_command, set_disk_fault, write_file,
 }
 
 const two_days = """
@@ -14,6 +14,11 @@ const two_days = """
   a,2027-01-02T00:00:00Z,-1.25
 
   """
+
+fn set_clock(to: Str) {
+  moment = time.parse(to) else panic("it's a time")
+  move_clock(moment - Moment.from_ms(checkpoint().at))
+}
 
 fn with_tool(scene: fn()) {
   scenarios.run(main, autostart: false, files: [("in", two_days)], scene)
@@ -232,6 +237,24 @@ test "a mistyped --today is refused, and folds nothing" with scenarios {
     expect outcome.stderr.contains("--today")
       and outcome.stderr.contains("{time.date(Clock.now())}")
     expect silo(details) == before
+  })
+}
+
+test "--today may be the clock's date or earlier, at any time of day" with scenarios {
+  time_of_day = each("00:00:00", "23:59:50")
+  (today, raw_days) =
+    each(("2027-01-02", 3), ("2027-01-03", 2), ("2027-01-04", 4), ("2028-01-03", 4))
+  with_tool(() => {
+    set_clock("2027-01-03T{time_of_day}Z")
+    add_four_days()
+    outcome = run_command("db rollup --today {today} --raw-days 0")
+    expect silo("history a").count(",reading,") == raw_days
+    if today <= "2027-01-03" {
+      expect outcome.exit_code == 0
+    } else {
+      expect outcome.exit_code == 2 and outcome.stdout == ""
+      expect outcome.stderr.contains("--today") and outcome.stderr.contains("2027-01-03")
+    }
   })
 }
 

@@ -98,6 +98,8 @@ pub fn roll_up(folder: Path, keep: Retention, today: time.Date) -> Folded {
       and saved.keeps(stored)
   }
 
+  claim before save(_, saved) { saved.date.day_number() < today.day_number() }
+
   // A save that fails is always reported.
   claim if succeeds and result.left_out.unsaved.is_empty() { io.save never failed }
 
