@@ -14,8 +14,6 @@
 - **Should an `add` go ahead of new queries?** It waits until none is running, so queries that keep
   overlapping hold it off for as long as they do. A second lock in the store would let it go first,
   but then one stalled query would hold up the other queries too.
-- **Should a rollup refuse a `--today` that's after the clock's?** It doesn't, so a mistyped year
-  folds every day for good, today included. Totals and maximums survive.
 - **Should a missing file be noticed?** A deleted day, or an empty folder in place of the store, has
   no hot spots and gives no warning. Noticing would take a list of the days that should be there.
 - **What about a faulty sensor?** Its -999 refuses the whole batch, hot readings and all, and a
@@ -31,6 +29,7 @@
 6. A file that's damaged or can't be read is reported. It's never read as other temperatures, never
    written over, and never keeps a query or a rollup from the other days. Nor does one that can't
    be saved.
+7. A rollup never folds the clock's own day or a later one, whatever options it's given.
 
 ## Other rules that a user would notice
 - An `add` that's stopped may have stored some of its days and not others. It has acknowledged none.

@@ -36,8 +36,8 @@ Each follows the store's folder, which `add` creates. Hours and days are in UTC.
   contradicts another for the same sensor and time. A folded reading's temperature is gone, so
   another for its time passes for a repeat if it's within the summary's range.
 - **`rollup`** keeps raw readings for today and the 7 days before it (`--raw-days`), hours for the
-  90 days before it (`--hourly-days`), and days forever. Folding can't be undone, so take care with
-  `--today`, which stands in for the clock.
+  90 days before it (`--hourly-days`), and days forever. `--today` gives another day to count back
+  from. Folding can't be undone, so one that's after the clock's date is refused.
 - **`history SENSOR`** prints a sensor's rows, oldest first, in as much detail as is kept.
 - **`hot-spots --above DEGREES`** prints each sensor's days that had a reading above DEGREES.
 
@@ -81,8 +81,8 @@ An `add` rewrites each day that it touches, so send readings in batches.
   Each is the day that it read, with the batch's readings added as above. It only starts a day
   afresh if the file is missing, and saves nothing if a reading is refused.
 - `rollup` only saves the day that it has just read, with the same readings, in the tier that's due.
-  That tier follows the retention settings, and is raw for the day that it's given as today, and
-  later.
+  That tier follows the retention settings. Whatever its options, it never saves the day that the
+  clock showed when it started, or a later one.
 - Nothing else saves a day. No command removes a file, or writes one except by a synced save of the
   whole.
 
@@ -90,7 +90,7 @@ An `add` rewrites each day that it touches, so send readings in batches.
 don't say that a save is all or nothing, that a file still has what was last saved, or that runs
 take turns. So surviving a kill is tested and not proved. Nor do they say that a command succeeds.
 
-**Only tested:** reading CSV, times and temperatures; that options and the clock reach the proved
+**Only tested:** reading CSV, times and temperatures; that options reach the proved
 code; noticing damage, and carrying on past it; that a rollup gets to every day that's due; which
 days and sensors a query visits; locking; all that's printed, including the means and the numbers in
 the acknowledgment; and that the first release's files still read the same. The tests:

@@ -1,4 +1,4 @@
-import server/scenarios { CommandResult, read_file_bytes, run_command, write_file }
+import server/scenarios { CommandResult, move_clock, read_file_bytes, run_command, write_file }
 import ./main as tool
 import ./summary { Summary }
 
@@ -54,6 +54,7 @@ test "a day that has a good checksum but doesn't unpack is damaged to every comm
     with scenarios {
   file = Day { ..sample_day(:reading), tier: :hour }.encode()
   scenarios.run(tool.main, autostart: false, () => {
+    move_clock(24h * 365)  // This takes it past the rollup's --today.
     expect run_command("db add", input: "a,2027-01-02T00:00:00Z,40\n").exit_code == 0
     write_file("db/2027-01-01.day", file)
     stderr = "silo: these files are damaged, and were left out: 2027-01-01.day\n"

@@ -24,7 +24,7 @@ type Command =
 data Rollup {
   raw_days: Days = 7,      // how many days before today keep their readings
   hourly_days: Days = 90,  // how many days before today keep their hours
-  today: time.Date?,       // the day to count back from, in place of the clock's
+  today: time.Date?,       // the day to count back from, if it's before the clock's
 } where raw_days <= hourly_days, "--raw-days is more than --hourly-days"
 
 data History {
@@ -78,8 +78,14 @@ fn add(folder: Path, file: Path?) {
 }
 
 fn rollup(folder: Path, settings: Rollup) {
+  clock_date = time.date(Clock.now())
+  today = settings.today else clock_date
+  if today > clock_date {
+    fail cli.invalid("silo", "--today is after the clock's date, which is {clock_date} in UTC")
+  }
+
   keep = Retention { raw_days: settings.raw_days, hourly_days: settings.hourly_days }
-  folded = store.roll_up(folder, keep, settings.today else time.date(Clock.now()))
+  folded = store.roll_up(folder, keep, today)
   print_outcome(report.rollup(folded), folded.left_out)
 }
 
@@ -154,6 +160,7 @@ fn main() -> u8 {
   options = cli.read<Options>("silo") catch e { return cli.report(e) }
   run(options) catch failure {
     return match failure {
+      cli.Error(error) => cli.report(error)
       batch.BadLine(bad) =>
         complain(exit_refused, "nothing was added: line {bad.line}: {bad.problem.message}")
       day.Conflict(conflict) => {

@@ -21,7 +21,10 @@ fn set_clock(to: Str) {
 }
 
 fn with_tool(scene: fn()) {
-  scenarios.run(main, autostart: false, files: [("in", two_days)], scene)
+  scenarios.run(main, autostart: false, files: [("in", two_days)], () => {
+    set_clock("2028-01-01T09:00:00Z")
+    scene()
+  })
 }
 
 // Runs a command that has to succeed, and returns what it printed.
@@ -221,7 +224,7 @@ test "a batch that contradicts itself or the store is refused in every tier" wit
 
 test "a rollup goes by the clock, and leaves today alone" with scenarios {
   with_tool(() => {
-    _ = silo("add", "a,{Clock.now()},20\na,{Clock.now() - 24h},21\n")
+    _ = silo("add", "a,2028-01-01T00:00:00Z,20\na,2027-12-31T23:59:59Z,21\n")
     expect run_command("db rollup --hourly-days 0").exit_code == 2
     expect silo("rollup --raw-days 0 --hourly-days 0")
       == "folded 0 days into hourly summaries and 1 into daily ones\n"
@@ -232,10 +235,11 @@ test "a mistyped --today is refused, and folds nothing" with scenarios {
   with_tool(() => {
     _ = silo("add in")
     before = silo(details)
-    outcome = run_command("db rollup --today 2207-01-06")
-    expect outcome.exit_code == 2 and outcome.stdout == ""
-    expect outcome.stderr.contains("--today")
-      and outcome.stderr.contains("{time.date(Clock.now())}")
+    expect run_command("db rollup --today 2207-01-06") == CommandResult {
+      exit_code: 2,
+      stderr: "silo: --today is after the clock's date, which is 2028-01-01 in UTC (see --help)\n",
+    }
+
     expect silo(details) == before
   })
 }
