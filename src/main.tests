@@ -165,6 +165,16 @@ test "a mistyped store or period isn't taken for an empty history" with scenario
   })
 }
 
+test "a folder that isn't a store doesn't give an all-clear" with scenarios {
+  with_tool(() => {
+    write_file("papers/notes.txt", "not a store\n")
+    expect run_command("papers hot-spots --above 30") == CommandResult {
+      exit_code: 3,
+      stderr: "silo: \"papers\" has no readings: there's no day's file in it\n",
+    }
+  })
+}
+
 test "a day is raw for 7 more days, hourly for 90, and then daily" with scenarios {
   with_tool(() => {
     _ = silo("add in")
