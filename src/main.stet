@@ -126,6 +126,15 @@ fn run(options: Options) {
       or (last Clock.now() returned now and saved.date.day_number() < time.date(now).day_number())
   }
 
+  // A query or a rollup only prints its answer, or succeeds, if it has found a day in the folder.
+  claim before io.write_stdout(_) {
+    options.command is :add(..) or store.has_found_a_day(options.store.path())
+  }
+
+  claim if succeeds {
+    options.command is :add(..) or store.has_found_a_day(options.store.path())
+  }
+
   folder = options.store.path()
   match options.command {
     :add(file) => add(folder, file?.path())

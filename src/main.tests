@@ -175,6 +175,46 @@ test "a folder that isn't a store doesn't give an all-clear" with scenarios {
   })
 }
 
+// What else a folder may have in it. None of these is a day's file.
+table Stray  | path: Str {
+  notes      | "notes.txt"
+  backup     | "2027-01-01.day.bak"
+  no_date    | "2027-02-30.day"
+  moved_away | "old/2027-01-01.day"
+  mount      | "lost+found/1"
+}
+
+table Reader  | arguments: Str {
+  history     | "history a"
+  hot_spots   | "hot-spots --above 30"
+  other_dates | "hot-spots --above 30 --from 2027-06-01"
+  rollup      | "rollup"
+  nothing_due | "rollup --today 2020-01-01"
+}
+
+const no_readings = CommandResult {
+  exit_code: 3,
+  stderr: "silo: \"db\" has no readings: there's no day's file in it\n",
+}
+
+test "a folder has no readings until it has a day's file" (strays: [Stray], is_damaged: Bool)
+    with scenarios {
+  with_tool(() => {
+    _ = silo("add", "")
+    for stray in strays { write_file("db/{stray.path}", "") }
+    for reader in Reader.all { expect run_command("db {reader.arguments}") == no_readings }
+
+    expect silo("add", "b,2027-01-01T00:00:00Z,20\n") == "added 1 reading, 0 already stored\n"
+    if is_damaged { write_file("db/2027-01-01.day", "") }
+    for reader in Reader.all {
+      outcome = run_command("db {reader.arguments}")
+      is_left_out = is_damaged and reader is not :other_dates | :nothing_due
+      expect outcome.stdout != "" and not outcome.stderr.contains("no readings")
+      expect outcome.exit_code == if is_left_out { 3 } else { 0 }
+    }
+  })
+}
+
 test "a day is raw for 7 more days, hourly for 90, and then daily" with scenarios {
   with_tool(() => {
     _ = silo("add in")

@@ -152,6 +152,13 @@ fn stored_dates(folder: Path) -> List<time.Date> {
   io.list_names(folder).filter_map(name => date_of(name))
 }
 
+// Whether the folder has been listed, and had the file of some day.
+pub spec fn has_found_a_day(folder: Path) -> Bool {
+  any io.list_names(listed) returned names {
+    listed == folder and names.any(name => date_of(name) is not none)
+  }
+}
+
 fn date_of(name: Str) -> time.Date? { time.Date.parse(try name.strip_suffix(".day")) }
 
 // A day's own file is never passed over, and no other name is taken for it.
