@@ -14,8 +14,8 @@
 - **Should an `add` go ahead of new queries?** It waits until none is running, so queries that keep
   overlapping hold it off for as long as they do. A second lock in the store would let it go first,
   but then one stalled query would hold up the other queries too.
-- **Should a missing file be noticed?** A deleted day, or an empty folder in place of the store, has
-  no hot spots and gives no warning. Noticing would take a list of the days that should be there.
+- **Should a missing file be noticed?** A deleted day has no hot spots and gives no warning.
+  Noticing would take a list of the days that should be there.
 - **What about a faulty sensor?** Its -999 refuses the whole batch, hot readings and all, and a
   false 85 is a hot spot for good. The alternatives are to skip and report bad lines, and a command
   that withdraws a raw reading.
@@ -30,6 +30,7 @@
    written over, and never keeps a query or a rollup from the other days. Nor does one that can't
    be saved.
 7. A rollup never folds the clock's own day or a later one, whatever options it's given.
+8. A folder with no days in it is never reported as having no hot spots.
 
 ## Other rules that a user would notice
 - An `add` that's stopped may have stored some of its days and not others. It has acknowledged none.

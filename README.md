@@ -48,6 +48,10 @@ The exit code is 1 if readings are refused, 2 for a wrong command line, and 3 if
 or can't be read or written. A rollup or a query names each such day that it meets, and still does
 the others. A rollup doesn't look at the days that stay raw.
 
+A query or a rollup of a folder with no day's file in it exits with 3, and says that the folder has
+no readings, since it may be the wrong one or on a disk that isn't mounted. One day's file is enough,
+even if it's damaged or outside `--from` and `--to`.
+
 ## How it's stored
 Each day is one checksummed file, such as `2026-03-01.day`, which is only ever replaced whole by a
 synced rename. The rename that puts a day's summaries in place also discards what they replace, so
@@ -83,6 +87,8 @@ An `add` rewrites each day that it touches, so send readings in batches.
 - `rollup` only saves the day that it has just read, with the same readings, in the tier that's due.
   That tier follows the retention settings. Whatever its options, it never saves the day that the
   clock showed when it started, or a later one.
+- A query or a rollup only prints its answer, or succeeds, if it has found a day's file in the
+  folder that it was given.
 - Nothing else saves a day. No command removes a file, or writes one except by a synced save of the
   whole.
 

@@ -181,6 +181,10 @@ fn main() -> u8 {
       }
       day.Damaged(damaged) =>
         complain(exit_failed, "nothing was added: {store.file_name(damaged.date)} is damaged")
+      store.NoDays(_) => complain(
+        exit_failed,
+        "\"{options.store.text()}\" has no readings: there's no day's file in it",
+      )
       store.LeftOut(days) => complain_of_left_out(days)
       io.Error(error) => complain(exit_failed, "{error}")
     }

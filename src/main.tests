@@ -585,7 +585,7 @@ test "whatever stops the first add, sending it again counts each reading once" w
       expect silo(totals) == expected
     }
 
-    // This fails if the first add didn't get as far as making the folder.
+    // This fails if the first add didn't get as far as saving a day.
     if rolls_up_between { _ = run_command("db {rollups[2]}") }
     _ = silo("add in")
     power_loss()

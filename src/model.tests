@@ -1,7 +1,8 @@
 // Compares the whole tool with a model that never discards a reading, and works out each answer
 // from all of them. It's written from README.md, and calls none of the tool's code but main.
 import server/scenarios {
-  CommandResult, power_loss, run_command, set_disk_fault, start_command, write_file,
+  CommandResult, power_loss, read_file_bytes, run_command, set_disk_fault, start_command,
+  write_file,
 }
 import ./main as tool
 
@@ -176,8 +177,9 @@ fn Model.add(edit self, sent: [Reading]) -> Text {
   "added {added} reading{if added == 1 { "" } else { "s" }}, {sent.size - added} already stored\n"
 }
 
-// Returns what the tool prints.
+// Returns what the tool prints, which is nothing if there are no readings.
 fn Model.roll_up(edit self, keep: Rollup) -> Text {
+  if @readings().is_empty() { return "" }
   var hourly = 0, daily = 0
   for day_of_month in 0..@days.size {
     edit day = @days[day_of_month]
@@ -216,6 +218,16 @@ fn check_add(edit model: Model, sent: [Reading]) {
 
 const header = "sensor,span,start,count,sum,min,max,mean\n"
 
+const no_readings = CommandResult {
+  exit_code: 3,
+  stderr: "silo: \"db\" has no readings: there's no day's file in it\n",
+}
+
+// How a query or a rollup ends, if it has this to print.
+fn Model.outcome(self, stdout: Str) -> CommandResult {
+  if @readings().is_empty() { no_readings } else { CommandResult { stdout } }
+}
+
 fn check_query(model: Model, command: Str, query: Query, is_wanted: fn(Reading) -> Bool) {
   var arguments = "db {command} --by {query.by.name}"
   if query.from is some(day) { arguments.add(" --from 2027-01-0{day}") }
@@ -230,18 +242,24 @@ fn check_query(model: Model, command: Str, query: Query, is_wanted: fn(Reading) 
 
   var stdout: Text = header
   for day in model.days[first..last + 1] { stdout.add(day.rows(query.by, is_wanted)) }
-  expect outcome == CommandResult { stdout }
+  expect outcome == model.outcome(stdout)
 }
 
 // Finds which of these a day is in, when a kill or a power cut has left that open.
 fn state_found(day: Int, allowed: [ModelDay]) -> ModelDay {
   period = "--from 2027-01-0{day} --to 2027-01-0{day}"
   printed = Sensor.all.map(sensor => run_command("db history {sensor.name} {period}"))
-  matching = allowed.filter(
-    state => printed == Sensor.all.map(sensor => CommandResult {
+  has_days = [2, 3, 4].any(other => read_file_bytes("db/2027-01-0{other}.day") is not none)
+  matching = allowed.filter(state => {
+    if not has_days {
+      return state.readings.is_empty() and printed.all(each => each == no_readings)
+    }
+
+    printed == Sensor.all.map(sensor => CommandResult {
       stdout: header + state.rows(:reading, each => each.sensor == sensor),
     })
-  )
+  })
+
   expect not matching.is_empty()
   matching[0]
 }
@@ -273,8 +291,10 @@ fn check_step(edit model: Model, step: Step) {
     :add(first, more) => check_add(edit model, model.batch_of(more + [first]))
     :send_all_again(zone) =>
       check_add(edit model, model.readings().reversed().map(each => Reading { ..each, zone }))
-    :rollup(keep) => expect run_command(keep.command())
-      == CommandResult { stdout: model.roll_up(keep) }
+    :rollup(keep) => {
+      expected = model.roll_up(keep)
+      expect run_command(keep.command()) == model.outcome(expected)
+    }
     :killed_add(sent, after) => {
       readings = model.batch_of(sent)
       write_file("in", csv_of(readings))

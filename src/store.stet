@@ -147,9 +147,14 @@ pub fn each_day(folder: Path, period: Period, visit: fn(Day) fails day.Damaged) 
   left_out
 }
 
+// The folder has no day's file, so it may be the wrong one, or on a disk that isn't mounted.
+pub data NoDays {}
+
 // Other names are left alone, such as the temporary file of a save that was killed.
 fn stored_dates(folder: Path) -> List<time.Date> {
-  io.list_names(folder).filter_map(name => date_of(name))
+  dates = io.list_names(folder).filter_map(name => date_of(name))
+  if dates.is_empty() { fail NoDays {} }
+  dates
 }
 
 // Whether the folder has been listed, and had the file of some day.
