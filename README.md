@@ -27,14 +27,13 @@ Build it with `stet release -o out/silo`, and then try it:
     bin1/3m,day,2026-03-01T00:00:00Z,3,75,18.5,31.25,25
 
 ## Commands
-Each follows the store's folder, which `add` creates. Hours and days are in UTC.
+Each follows the store's folder, which `add` creates.
 
 - **`add [FILE]`** stores CSV rows of sensor, RFC 3339 time and degrees Celsius, from FILE or
   standard input. Its `added` line is the acknowledgment. **If you don't get that line, send the
   readings again.** A sensor has one reading at each instant, and a repeat isn't counted, even after
   a rollup. Nothing is added if a line is bad, the last line has no newline, or a reading
-  contradicts another for the same sensor and time. A folded reading's temperature is gone, so
-  another for its time passes for a repeat if it's within the summary's range.
+  contradicts another for the same sensor and time.
 - **`rollup`** keeps raw readings for today and the 7 days before it (`--raw-days`), hours for the
   90 days before it (`--hourly-days`), and days forever. `--today` gives another day to count back
   from. Folding can't be undone, so one that's after the clock's date is refused.
@@ -49,21 +48,33 @@ or can't be read or written. A rollup or a query names each such day that it mee
 the others. A rollup doesn't look at the days that stay raw.
 
 A query or a rollup of a folder with no day's file in it exits with 3, and says that the folder has
-no readings, since it may be the wrong one or on a disk that isn't mounted. One day's file is enough,
-even if it's damaged or outside `--from` and `--to`.
+no readings, since it may be the wrong one or on a disk that isn't mounted. One day's file is
+enough, even if it's damaged or outside `--from` and `--to`.
+
+## Limits
+- A reading is its sensor and time. A rollup discards temperatures but keeps their times, to know a
+  repeat from a late reading.
+- Once a reading is folded, another temperature for its time passes for a repeat if it's within the
+  summary's range.
+- Hours and days are in UTC.
+- Names are compared byte for byte, so case matters, and so does a no-break space or the way that an
+  accent is encoded.
+- An `add` or a rollup waits until no query is running, for as long as queries keep overlapping.
+- A deleted day isn't noticed, so long as another is left.
+- A stored reading can't be corrected or withdrawn.
 
 ## How it's stored
 Each day is one checksummed file, such as `2026-03-01.day`, which is only ever replaced whole by a
 synced rename. The rename that puts a day's summaries in place also discards what they replace, so
 there's no journal and no recovery step. Commands take turns by a lock on the folder, which queries
-share. An `add` or a rollup waits until no query is running.
+share.
 
-A rollup discards temperatures but keeps their times, to know a repeat from a late reading. Those
-take a few bytes a day for a sensor that keeps to a schedule, and about two bytes a reading if it's
-a few seconds off each time. A year of 200 punctual sensors at ten-minute intervals (10.5 million
-readings) took 3 s and 670 MB of memory to add at once, 1 s to roll up from 45 MB to 10 MB, and
-0.3 s at most to query. Input with quotes or a byte-order mark takes about 60% more time and memory.
-An `add` rewrites each day that it touches, so send readings in batches.
+The times that a rollup keeps take a few bytes a day for a sensor that keeps to a schedule, and
+about two bytes a reading if it's a few seconds off each time. A year of 200 punctual sensors at
+ten-minute intervals (10.5 million readings) took 3 s and 670 MB of memory to add at once, 1 s to
+roll up from 45 MB to 10 MB, and 0.3 s at most to query. Input with quotes or a byte-order mark
+takes about 60% more time and memory. An `add` rewrites each day that it touches, so send readings
+in batches.
 
 ## What's proved and what's tested
 **Proved of a day,** for each of its sensors and whatever their readings are:
