@@ -34,6 +34,12 @@ Each follows the store's folder, which `add` creates.
   readings again.** A sensor has one reading at each instant, and a repeat isn't counted, even after
   a rollup. Nothing is added if a line is bad, the last line has no newline, or a reading
   contradicts another for the same sensor and time.
+- **`add --fault CODE`** skips each line that has CODE for its temperature, such as the -999, 85 or
+  ERR that a logger writes for a dead sensor. Repeat it for several codes. They're compared as text,
+  without the cell's quotes and the spaces around it, so 85 doesn't match 85.0, and `''` matches an
+  empty cell. The rest of the line still has to be good. It isn't a reading, so a real one can be
+  added for its time. The acknowledgment then reads `added 2 readings, 0 already stored, 3 skipped`,
+  and standard error has a line for each sensor that had lines skipped, with how many.
 - **`rollup`** keeps raw readings for today and the 7 days before it (`--raw-days`), hours for the
   90 days before it (`--hourly-days`), and days forever. `--today` gives another day to count back
   from. Folding can't be undone, so one that's after the clock's date is refused.

@@ -5,7 +5,12 @@ import ./buckets { Offset, Sample, micros_per_day }
 import ./summary { Temperature }
 
 pub type Readings = Map<Text, List<Sample>>
-pub data Batch { by_date: Map<time.Date, Readings> = Map(), size: Int = 0 }
+
+pub data Batch {
+  by_date: Map<time.Date, Readings> = Map(),
+  size: Int = 0,
+  skipped: Map<Text, Int> = Map(),  // how many lines of each sensor had a fault code
+}
 
 pub table Problem | message: Literal {
   not_utf8        | "it isn't UTF-8"
@@ -21,7 +26,8 @@ pub data BadLine { line: Int, problem: Problem }
 
 const byte_order_mark = "\u{feff}"
 
-pub fn parse(input: [u8]) -> Batch {
+// `faults` are the codes that a logger writes in place of a dead sensor's temperature.
+pub fn parse(input: [u8], faults: [Text] = []) -> Batch {
   // A writer that died may have left "3" of "35.2", which couldn't be corrected once it's stored.
   if not input.is_empty() and input.last() != '\n' {
     fail BadLine { line: input.count(byte => byte == '\n') + 1, problem: :cut_off }
@@ -30,18 +36,18 @@ pub fn parse(input: [u8]) -> Batch {
   text = input.utf8() else fail BadLine { line: first_line_not_utf8(input), problem: :not_utf8 }
 
   // Most input is strict CSV already, and a large batch is worth not copying.
-  if not text.has('"') and not text.contains(byte_order_mark) { return parse_strict(text) }
+  if not text.has('"') and not text.contains(byte_order_mark) { return parse_strict(text, faults) }
 
   // Each of several joined exports may begin with a mark. One that was left in a name would make
   // another sensor that looks the same.
   unmarked = text.replace(byte_order_mark, "")
-  parse_strict(csv.repair(unmarked, ',', csv.Leniency { trim_around_quotes: true }))
+  parse_strict(csv.repair(unmarked, ',', csv.Leniency { trim_around_quotes: true }), faults)
 }
 
-fn parse_strict(text: Str) -> Batch {
+fn parse_strict(text: Str, faults: [Text]) -> Batch {
   var rows = csv.reader(text, ','), batch = Batch {}
   while rows.next() catch e { fail BadLine { line: e.line, problem: :not_csv } } {
-    batch.add_row(rows.row) catch problem { fail BadLine { line: rows.line, problem } }
+    batch.add_row(rows.row, faults) catch problem { fail BadLine { line: rows.line, problem } }
   }
 
   batch
@@ -54,12 +60,17 @@ fn first_line_not_utf8(input: [u8]) -> Int {
 }
 
 // A header is skipped wherever it is, so that several exports can be joined into one input.
-fn Batch.add_row(edit self, cells: [Text]) {
+fn Batch.add_row(edit self, cells: [Text], faults: [Text]) {
   if cells is [only] and only.is_blank() { return }
   [sensor, taken, degrees] = cells.map(cell => cell.trim()) else fail Problem.bad_cells
   if sensor == "sensor" and taken == "time" and degrees == "temperature" { return }
   if not is_sensor_name(sensor) { fail Problem.bad_sensor }
   moment = time.parse(taken) else fail Problem.bad_time
+  if faults.has(degrees) {
+    @skipped.increment(sensor)
+    return
+  }
+
   temperature = summary.parse_temperature(degrees) else fail Problem.bad_temperature
   @add(sensor, moment, temperature)
 }

@@ -26,8 +26,8 @@ test "case matters in a name, and a time is cut to its microsecond" {
 
 expect parse("") == Batch {}
 
-fn problem_in(line: [u8]) -> Problem? {
-  _ = parse(concat(["a,2027-01-01T00:00:00Z,20\n", line])) catch e {
+fn problem_in(line: [u8], faults: [Text] = []) -> Problem? {
+  _ = parse(concat(["a,2027-01-01T00:00:00Z,20\n", line]), faults) catch e {
     expect e.line == 2
     return e.problem
   }
@@ -48,6 +48,22 @@ test "a bad line is named, with what's wrong" {
   expect problem_in("a,0000-01-01T00:00:00+01:00,20\n") == :bad_time
   expect problem_in("a,2027-01-01T00:00:01Z,-999\n") == :bad_temperature
 }
+
+test "a line with a fault code has to be good in every other way" {
+  expect problem_in("a,2027-01-01T00:00:01Z,ERR\n", ["ERR"]) is none
+  expect problem_in("a,2027-01-01T00:00:01Z,ERR", ["ERR"]) == :cut_off
+  expect problem_in("a,2027-01-01T00:00:01Z,ERR,\n", ["ERR", ""]) == :bad_cells
+  expect problem_in("a,2027-01-01T00:00:01Z\n", [""]) == :bad_cells
+  expect problem_in(",2027-01-01T00:00:01Z,ERR\n", ["ERR"]) == :bad_sensor
+  expect problem_in("a,2027-01-01T00:00:01,ERR\n", ["ERR"]) == :bad_time
+}
+
+test "a code only matches a whole temperature cell, letter for letter" {
+  code = each("err", "ER", "ERR1", " ERR", "", "a")
+  expect problem_in("a,2027-01-01T00:00:01Z,ERR\n", [code]) == :bad_temperature
+}
+
+expect parse("sensor,time,temperature\n\n \n", ["temperature", ""]) == Batch {}
 
 test "damaged input is read or refused, with no panic" (at: u8, byte: u8) {
   var input = copy "sensor,time,temperature\n\"a\",9999-12-31T23:59:59.5+01:00,-20.5\n".bytes

@@ -16,10 +16,14 @@ data Options { store: cli.File, command: Command }
 
 type Command =
   // store CSV rows of sensor,time,temperature from FILE or standard input
-  | add(file: cli.FileOrDash?)
+  | add(file: cli.FileOrDash?, Add)
   | rollup(Rollup)                  // fold older readings into hours, and older hours into days
   | history(sensor: Text, History)  // print a sensor's readings and summaries, oldest first
   | hot_spots(HotSpots)             // print each day on which a sensor ran above a temperature
+
+data Add {
+  faults: List<cli.AnyText>,  // skip each line that has this text for its temperature
+}
 
 data Rollup {
   raw_days: Days = 7,      // how many days before today keep their readings
@@ -45,6 +49,7 @@ fn is_in_order(from: time.Date?, to: time.Date?) -> Bool {
 }
 
 Options is cli.Cli { store as "STORE", command as "COMMAND" }
+Add is cli.Cli { faults as "--fault CODE" }
 Rollup is cli.Cli { today as "--today DATE" }
 
 HotSpots is cli.Cli {
@@ -64,17 +69,25 @@ claim never uses store.save except [store.add, store.roll_up]
 const exit_refused: u8 = 1
 const exit_failed: u8 = 3
 
-fn add(folder: Path, file: Path?) {
+fn add(folder: Path, file: Path?, settings: Add) {
   // The acknowledgment is only printed once the store has taken the readings that were parsed.
   claim before io.write_stdout(_) {
-    any batch.parse(_) returned parsed {
+    any batch.parse(_, _) returned parsed {
       any store.add(to, stored) returned _ { to == folder and identical(stored, parsed) }
     }
   }
 
-  readings = batch.parse(io.reader_or_stdin(file).read_all())
+  faults = settings.faults.map(code => code.text())
+  readings = batch.parse(io.reader_or_stdin(file).read_all(), faults)
   added = store.add(folder, readings)
-  io.write_stdout(report.acknowledgment(added, readings.size))
+
+  // These come first, so that a kill can't leave a batch acknowledged and its dead sensors unnamed.
+  for sensor in readings.skipped.keys().sorted() {
+    io.print_error(report.skipped(sensor, readings.skipped[sensor]))
+  }
+
+  skipped: Int? = if faults.is_empty() { none } else { readings.skipped.values().sum() }
+  io.write_stdout(report.acknowledgment(added, readings.size, skipped))
 }
 
 fn rollup(folder: Path, settings: Rollup) {
@@ -137,7 +150,7 @@ fn run(options: Options) {
 
   folder = options.store.path()
   match options.command {
-    :add(file) => add(folder, file?.path())
+    :add(file, settings) => add(folder, file?.path(), settings)
     :rollup(settings) => rollup(folder, settings)
     :history(sensor, query) => history(folder, sensor, query)
     :hot_spots(query) => hot_spots(folder, query)

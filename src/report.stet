@@ -38,8 +38,14 @@ pub fn timestamp(date: time.Date, at: Offset) -> Text {
 }
 
 // Scripts read this line, so its numbers have no commas.
-pub fn acknowledgment(added: Int, sent: Int) -> Text {
-  "added {added} {if added == 1 { "reading" } else { "readings" }}, {sent - added} already stored\n"
+pub fn acknowledgment(added: Int, sent: Int, skipped: Int?) -> Text {
+  noun = if added == 1 { "reading" } else { "readings" }
+  third_part = if skipped is some(lines) { ", {lines} skipped" } else { "" }
+  "added {added} {noun}, {sent - added} already stored{third_part}\n"
+}
+
+pub fn skipped(sensor: Str, lines: Int) -> Text {
+  "silo: skipped {lines} {if lines == 1 { "line" } else { "lines" }} with a fault code from {sensor}"
 }
 
 pub fn rollup(folded: store.Folded) -> Text {
