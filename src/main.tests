@@ -152,6 +152,44 @@ test "a batch that's refused with --fault adds nothing, and names no dead sensor
   })
 }
 
+// A temperature cell as it's written, and the code that matches it.
+table Cell | written: Str | code: Str {
+  hot      | "48"         | "48"
+  reset    | "85"         | "85"
+  padded   | " 85\t"      | "85"
+  longer   | "85.0"       | "85.0"
+  quoted   | ` "-127" `   | "-127"
+  word     | "ERR"        | "ERR"
+  empty    | ""           | ""
+}
+
+data Line { is_deep: Bool, is_next_day: Bool, minute: u8, cell: Cell }
+
+fn csv_of(lines: [Line]) -> Text {
+  lines
+    .map(line => {
+      taken =
+        "2027-01-0{if line.is_next_day { 2 } else { 1 }}T08:{(line.minute % 60).zero_pad(2)}:00Z"
+      "{if line.is_deep { "b" } else { "a" }},{taken},{line.cell.written}\n"
+    })
+    .join("")
+}
+
+test "with --fault, the files are just as they'd be without the skipped lines" (
+  lines: [Line],
+  faults: [Cell],
+) with scenarios {
+  kept = lines.filter(line => not faults.any(fault => fault.code == line.cell.code))
+  options = faults.map(fault => "--fault '{fault.code}'").join(" ")
+  with_tool(() => {
+    outcome = run_command("db add {options}", input: csv_of(lines))
+    expect outcome.exit_code == run_command("plain add", input: csv_of(kept)).exit_code
+    for date in four_days {
+      expect read_file_bytes("db/{date}.day") == read_file_bytes("plain/{date}.day")
+    }
+  })
+}
+
 test "add doesn't write over a damaged day" with scenarios {
   with_tool(() => {
     _ = silo("add in")

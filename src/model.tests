@@ -64,6 +64,7 @@ type Syncs = Int where 0 <= it <= 7
 
 type Step =
   | add(Sent, more: List<Sent>)
+  | add_with_faults(List<Sent>, Degrees, more: List<Degrees>)
   | send_all_again(Zone)
   | rollup(Rollup)
   | killed_add(List<Sent>, after: Syncs)
@@ -216,6 +217,31 @@ fn check_add(edit model: Model, sent: [Reading]) {
   expect outcome.stdout == expected and outcome.exit_code == if expected == "" { 1 } else { 0 }
 }
 
+// Any temperature will do for a code, as 85 does.
+fn check_add_with_faults(edit model: Model, sent: [Reading], codes: [Degrees]) {
+  options = codes.map(code => "--fault {decimal(code.units)}").join(" ")
+  outcome = run_command("db add {options}", input: csv_of(sent))
+  expected = model.add(sent.filter(each => not codes.has(each.degrees)))
+  if expected == "" {
+    expect outcome.exit_code == 1
+      and outcome.stdout == ""
+      and not outcome.stderr.contains("skipped")
+    return
+  }
+
+  skipped = sent.filter(each => codes.has(each.degrees))
+  var stderr = ""
+  for sensor in Sensor.all {
+    count = skipped.count(each => each.sensor == sensor)
+    lines = count.with_noun("line", "lines")
+    if count > 0 {
+      stderr.add("silo: skipped {lines} with a fault code from {sensor.name}\n")
+    }
+  }
+
+  expect outcome == CommandResult { stdout: "{expected.trim()}, {skipped.size} skipped\n", stderr }
+}
+
 const header = "sensor,span,start,count,sum,min,max,mean\n"
 
 const no_readings = CommandResult {
@@ -289,6 +315,8 @@ fn check_kill(edit model: Model, command: Str, after: Syncs, finished: Model, ex
 fn check_step(edit model: Model, step: Step) {
   match step {
     :add(first, more) => check_add(edit model, model.batch_of(more + [first]))
+    :add_with_faults(sent, code, more) =>
+      check_add_with_faults(edit model, model.batch_of(sent), more + [code])
     :send_all_again(zone) =>
       check_add(edit model, model.readings().reversed().map(each => Reading { ..each, zone }))
     :rollup(keep) => {
