@@ -97,6 +97,9 @@ in batches.
   limit.
 
 **Proved of the commands:**
+- Once a row is split into cells, one whose temperature is a `--fault` code leaves the batch's
+  readings as they were, and no other is counted as skipped. Any other row of three cells, except a
+  header, is either refused or taken as a reading.
 - Once a row's cells have been read, it's filed under its sensor, its UTC day and its time of day.
 - `add` acknowledges only after it has saved each of the batch's days, once, under that day's name.
   Each is the day that it read, with the batch's readings added as above. It only starts a day

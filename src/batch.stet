@@ -61,6 +61,23 @@ fn first_line_not_utf8(input: [u8]) -> Int {
 
 // A header is skipped wherever it is, so that several exports can be joined into one input.
 fn Batch.add_row(edit self, cells: [Text], faults: [Text]) {
+  // A row with a fault code leaves the readings as they were, and no other row counts as skipped.
+  claim if cells.size == 3 and faults.has(cells[2].trim()) {
+    identical(@by_date, old @by_date) and @size == old @size
+  } else {
+    identical(@skipped, old @skipped)
+  }
+
+  // Any other row is refused, or else filed with its own sensor, time and temperature.
+  claim if succeeds and cells.size == 3 and not faults.has(cells[2].trim()) {
+    cells[0].trim() == "sensor" and cells[1].trim() == "time" and cells[2].trim() == "temperature"
+      or any Batch.add(_, sensor, moment, temperature) returned _ {
+        sensor == cells[0].trim()
+          and time.parse(cells[1].trim()) == moment
+          and summary.parse_temperature(cells[2].trim()) == temperature
+      }
+  }
+
   if cells is [only] and only.is_blank() { return }
   [sensor, taken, degrees] = cells.map(cell => cell.trim()) else fail Problem.bad_cells
   if sensor == "sensor" and taken == "time" and degrees == "temperature" { return }
