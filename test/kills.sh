@@ -63,6 +63,13 @@ done
 [ "$("$PROGRAM" db add readings.csv)" = 'added 0 readings, 806400 already stored' ]
 check_totals
 
+# With --fault, every line that has a code is skipped, and named under its sensor.
+"$PROGRAM" db add readings.csv --fault -10 --fault -9 > printed 2> named
+skipped=$(grep -c -E ',-(10|9)$' readings.csv)
+[ "$(cat printed)" = "added 0 readings, $((806400 - skipped)) already stored, $skipped skipped" ]
+[ "$(awk '{ lines += $3 } END { print NR, lines }' named)" = "200 $skipped" ]
+check_totals
+
 # Only the times are left of the readings, and no killed save has left a file behind.
 [ "$(cat db/*.day | wc -c)" -lt $((raw_bytes / 2)) ]
 [ "$(ls -A db | wc -l)" -eq 28 ]
