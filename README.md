@@ -105,8 +105,8 @@ in batches.
   Each is the day that it read, with the batch's readings added as above. It only starts a day
   afresh if the file is missing, and saves nothing if a reading is refused.
 - `rollup` only saves the day that it has just read, with the same readings, in the tier that's due.
-  That tier follows the retention settings. Whatever its options, it never saves the day that the
-  clock showed when it started, or a later one.
+  That tier follows the retention settings. Whatever its options, it never saves the clock's own day
+  or a later one. It reads the clock once, as it starts.
 - A query or a rollup only prints its answer, or succeeds, if it has found a day's file in the
   folder that it was given.
 - Nothing else saves a day. No command removes a file, or writes one except by a synced save of the
@@ -116,10 +116,11 @@ in batches.
 don't say that a save is all or nothing, that a file still has what was last saved, or that runs
 take turns. So surviving a kill is tested and not proved. Nor do they say that a command succeeds.
 
-**Only tested:** reading CSV, times and temperatures; that options reach the proved
-code; noticing damage, and carrying on past it; that a rollup gets to every day that's due; which
-days and sensors a query visits; locking; all that's printed, including the means and the numbers in
-the acknowledgment; and that the first release's files still read the same. The tests:
+**Only tested:** reading CSV, times and temperatures; that options reach the proved code; that
+`--fault` leaves the same files as the batch would without its skipped lines; noticing damage, and
+carrying on past it; that a rollup gets to every day that's due; which days and sensors a query
+visits; locking; all that's printed, including the means and the numbers in the acknowledgment; and
+that the first release's files still read the same. The tests:
 - try kills, power cuts and disk errors at the file operations of `add` and `rollup` on a simulated
   disk, and run pairs of commands at once;
 - compare the tool with a model that keeps every reading, over generated adds, rollups, queries,

@@ -28,7 +28,7 @@ data Add {
 data Rollup {
   raw_days: Days = 7,      // how many days before today keep their readings
   hourly_days: Days = 90,  // how many days before today keep their hours
-  today: time.Date?,       // the day to count back from, if it's before the clock's
+  today: time.Date?,       // the day to count back from, no later than the clock's
 } where raw_days <= hourly_days, "--raw-days is more than --hourly-days"
 
 data History {
