@@ -16,6 +16,12 @@ None.
 8. A folder with no days in it is never reported as having no hot spots.
 9. An `add` with `--fault` leaves the store just as the same batch would without its skipped lines,
    and no other line is ever skipped.
+10. `warming` reports a sensor's day just when it's usable and its mean is more than `--rise` above
+    that of one of its usable days in the `--days` before.
+11. `warming`'s answer depends only on the readings counted. No rollup changes it, nor the order in
+    which they came.
+12. A sensor with a reading in `warming`'s range is always either compared or named as not compared,
+    unless all its days there were named as damaged or unreadable.
 
 ## Other rules that a user would notice
 - An `add` that's stopped may have stored some of its days and not others. It has acknowledged none.
@@ -34,6 +40,11 @@ None.
 - A longer retention, or a clock that goes back, doesn't unfold a day.
 - A reading that equals `--above` isn't a hot spot.
 - `mean` is rounded to four decimals, with a tie going to the even digit.
+- `--rise` is read as a temperature is, so zeros after the fourth decimal are allowed. A
+  `--min-readings` that doesn't fit in 64 bits is a wrong command line.
+- `warming` names the sensors that weren't compared before it prints its rows, and the days that it
+  left out after them. It names both even when there's nothing to compare.
+- `warming` uses no sensor's part of a damaged day, not even to name that sensor as not compared.
 - An unknown sensor has an empty history, but a query or a rollup of a missing folder fails.
 - An `add` with no readings still makes the folder, which has "no readings" until it gets one.
 - An `add` that touches a damaged or unreadable day adds nothing. Restore that file, or move it away
