@@ -68,6 +68,9 @@ enough, even if it's damaged or outside `--from` and `--to`.
 - An `add` or a rollup waits until no query is running, for as long as queries keep overlapping.
 - A deleted day isn't noticed, so long as another is left.
 - A stored reading can't be corrected or withdrawn.
+- `add` starts a new store wherever it's pointed, even on a disk that isn't mounted. Queries then
+  answer from that store's days alone.
+- A rollup trusts the clock. One that's set in the future folds days early, which can't be undone.
 
 ## How it's stored
 Each day is one checksummed file, such as `2026-03-01.day`, which is only ever replaced whole by a
