@@ -134,6 +134,9 @@ pub fn Buckets.folded(self, tier: Tier) -> Buckets {
   coarser
 }
 
+// The summary of the whole day, or none if it had no readings.
+pub fn Buckets.total(self) -> Summary? { @folded(:day).by_start.get(0) }
+
 fn Buckets.merge_in(edit self, at: Offset, summary: Summary) {
   claim @tier == old @tier
   claim every held: [Sample], added: [Sample] {

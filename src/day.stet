@@ -6,6 +6,7 @@ import ./batch { Readings }
 import ./buckets { Buckets, Offset, Sample, Tier }
 import ./packed_series { PackedSeries }
 import ./series { Series, counted, is_consistent }
+import ./summary { Summary }
 
 // A file has this mark, the day, and a CRC-32 of both.
 const file_mark = "silo day 1\n"
@@ -47,6 +48,16 @@ pub fn Day.buckets_of(self, sensor: Str) -> Buckets {
 
   packed = @by_sensor.get(sensor) else return Buckets.new(@tier)
   packed.unpack_buckets(@tier) else fail Damaged { date: @date }
+}
+
+// Each sensor's summary of the whole day, in order of name. One damaged series fails them all.
+pub fn Day.totals(self) -> Map<Text, Summary> {
+  var totals = Map<Text, Summary>()
+  for sensor in @sensors() {
+    if @buckets_of(sensor).total() is some(total) { totals[sensor] = total }
+  }
+
+  totals
 }
 
 // Returns how many of the samples were new. They go straight into the day's tier, so a late one

@@ -22,6 +22,25 @@ test "a late reading joins its day, even from a sensor that's new to it" {
   expect day.record("b", [Sample { at: 30, temperature: 42 }]) fails Conflict { at: 30, .. }
 }
 
+test "a day has the same totals in every tier, in order of name" {
+  totals = sample_day(each(Tier.all)).totals()
+  expect totals.keys() == ["a", "b"]
+  expect totals.values()
+    == [Summary.of_one(-4), Summary { count: 2, sum: 55.5, min: 20, max: 35.5 }]
+  expect Day.new(new_year).totals().is_empty()
+}
+
+// Its first sensor is sound, and its last is in the wrong tier.
+fn partly_damaged_day() -> Day {
+  var day = sample_day(:reading)
+  day.by_sensor["b"] = sample_day(:hour).by_sensor["b"]
+  day
+}
+
+test "a day with one damaged series has no totals" {
+  expect partly_damaged_day().totals() fails Damaged { .. }
+}
+
 test "a day reads back, but only under its own date" {
   day = sample_day(each(Tier.all))
   expect decode(day.encode(), new_year) == day
