@@ -132,7 +132,7 @@ pub fn roll_up(folder: Path, keep: Retention, today: time.Date) -> Folded {
 // Both ends are included, and one that's none is open.
 pub data Period { from: time.Date?, to: time.Date? }
 
-fn Period.has(self, date: time.Date) -> Bool { (@from else date) <= date <= (@to else date) }
+pub fn Period.has(self, date: time.Date) -> Bool { (@from else date) <= date <= (@to else date) }
 
 // Visits the stored days of a period in order, one in memory at a time.
 pub fn each_day(folder: Path, period: Period, visit: fn(Day) fails day.Damaged) -> LeftOut {
