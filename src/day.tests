@@ -41,6 +41,21 @@ test "a day with one damaged series has no totals" {
   expect partly_damaged_day().totals() fails Damaged { .. }
 }
 
+test "warming uses none of a day that's partly damaged" with scenarios {
+  scenarios.run(tool.main, autostart: false, () => {
+    input = "a,2026-12-31T00:00:00Z,-10\na,2027-01-02T00:00:00Z,40\n"
+    expect run_command("db add", input: input).exit_code == 0
+    write_file("db/2027-01-01.day", partly_damaged_day().encode())
+
+    // Sensor a's part of that day would have been a row, 6 degrees above its base.
+    expect run_command("db warming --rise 2") == CommandResult {
+      exit_code: 3,
+      stdout: "sensor,date,mean,max,base_date,base_mean,rise\na,2027-01-02,40,40,2026-12-31,-10,50\n",
+      stderr: "silo: these files are damaged, and were left out: 2027-01-01.day\n",
+    }
+  })
+}
+
 test "a day reads back, but only under its own date" {
   day = sample_day(each(Tier.all))
   expect decode(day.encode(), new_year) == day

@@ -8,6 +8,7 @@ import ./buckets { Tier }
 import ./day
 import ./report
 import ./retention { Days, Retention }
+import ./rises { Rule, SensorDay, Trends }
 import ./store
 import ./summary { Temperature }
 
@@ -20,6 +21,7 @@ type Command =
   | rollup(Rollup)                  // fold older readings into hours, and older hours into days
   | history(sensor: Text, History)  // print a sensor's readings and summaries, oldest first
   | hot_spots(HotSpots)             // print each day on which a sensor ran above a temperature
+  | warming(Warming)                // print each day on which a sensor's mean had risen
 
 data Add {
   faults: List<cli.AnyText>,  // skip each line that has this text for its temperature
@@ -44,6 +46,14 @@ data HotSpots {
   by: Tier = :day,     // the finest detail to show
 } where is_in_order(from, to), "--from is after --to"
 
+data Warming {
+  rise: rises.Limit,                    // report a mean that has risen by more than this
+  days: rises.Window = 7,               // how many days before each one to compare it with
+  min_readings: rises.MinReadings = 1,  // leave out a sensor's day if it has fewer readings
+  from: time.Date?,                     // the first day to compare
+  to: time.Date?,                       // the last day to compare
+} where is_in_order(from, to), "--from is after --to"
+
 fn is_in_order(from: time.Date?, to: time.Date?) -> Bool {
   if from is some(first) and to is some(last) { first <= last } else { true }
 }
@@ -57,6 +67,10 @@ HotSpots is cli.Cli {
 }
 
 History is cli.Cli { from as "--from DATE", to as "--to DATE", by as "--by" }
+
+Warming is cli.Cli {
+  rise as "--rise DEGREES", from as "--from DATE", to as "--to DATE"
+}
 
 // No command removes a file or changes one in place, and every save is synced.
 claim never uses files except [files.read, io.make_folders, io.lock, io.save, io.sync]
@@ -126,6 +140,20 @@ fn hot_spots(folder: Path, query: HotSpots) {
   print_outcome(table.take_text(), left_out)
 }
 
+fn warming(folder: Path, query: Warming) {
+  chosen = store.Period { from: query.from, to: query.to }
+  rule = Rule { rise: query.rise, days: query.days, min_readings: query.min_readings, chosen }
+  var trends = Trends.new(rule), table = report.RiseTable.new()
+  left_out = store.each_day(folder, rule.range(), stored => {
+    for sensor, totals in stored.totals() {
+      rise = trends.add(sensor, SensorDay { date: stored.date, totals }) else continue
+      table.add(sensor, rise)
+    }
+  })
+
+  print_outcome(table.take_text(), left_out)
+}
+
 // This comes after the store is unlocked, so that a pager can't hold up new readings.
 fn print_outcome(output: Str, left_out: store.LeftOut) {
   io.write_stdout(output)
@@ -154,6 +182,7 @@ fn run(options: Options) {
     :rollup(settings) => rollup(folder, settings)
     :history(sensor, query) => history(folder, sensor, query)
     :hot_spots(query) => hot_spots(folder, query)
+    :warming(query) => warming(folder, query)
   }
 }
 

@@ -2,6 +2,7 @@
 import csv
 import time
 import ./buckets { Bucket, Offset, Tier }
+import ./rises { Rise }
 import ./store
 import ./summary { Degrees }
 
@@ -9,9 +10,7 @@ import ./summary { Degrees }
 pub type Table { rows: csv.Writer }
 
 pub fn Table.new() -> Table {
-  var rows = csv.Writer.for_programs(',', line_ending: :lf)
-  rows.write_row(["sensor", "span", "start", "count", "sum", "min", "max", "mean"])
-  Table { rows }
+  Table { rows: csv_with_header(["sensor", "span", "start", "count", "sum", "min", "max", "mean"]) }
 }
 
 pub fn Table.add(edit self, sensor: Str, date: time.Date, tier: Tier, bucket: Bucket) {
@@ -29,6 +28,35 @@ pub fn Table.add(edit self, sensor: Str, date: time.Date, tier: Tier, bucket: Bu
 }
 
 pub fn Table.take_text(edit self) -> Text { @rows.take_text() }
+
+// CSV with a row for each rise.
+pub type RiseTable { rows: csv.Writer }
+
+pub fn RiseTable.new() -> RiseTable {
+  RiseTable {
+    rows: csv_with_header(["sensor", "date", "mean", "max", "base_date", "base_mean", "rise"]),
+  }
+}
+
+pub fn RiseTable.add(edit self, sensor: Str, rise: Rise) {
+  @rows.write_row([
+    sensor,
+    "{rise.day.date}",
+    degrees(rise.day.totals.mean()),
+    degrees(rise.day.totals.max),
+    "{rise.base.date()}",
+    degrees(rise.base.mean),
+    degrees(rise.degrees()),
+  ])
+}
+
+pub fn RiseTable.take_text(edit self) -> Text { @rows.take_text() }
+
+fn csv_with_header(columns: [Text]) -> csv.Writer {
+  var rows = csv.Writer.for_programs(',', line_ending: :lf)
+  rows.write_row(columns)
+  rows
+}
 
 fn degrees(value: Degrees) -> Text { value.text().without_trailing_zeros() }
 
