@@ -140,6 +140,9 @@ fn hot_spots(folder: Path, query: HotSpots) {
   print_outcome(table.take_text(), left_out)
 }
 
+// No day of any sensor was compared, so a table without rows would be a false all-clear.
+data NothingToCompare { left_out: store.LeftOut }
+
 fn warming(folder: Path, query: Warming) {
   chosen = store.Period { from: query.from, to: query.to }
   rule = Rule { rise: query.rise, days: query.days, min_readings: query.min_readings, chosen }
@@ -151,6 +154,9 @@ fn warming(folder: Path, query: Warming) {
     }
   })
 
+  // These come first, so that output which is cut short can't leave them unsaid.
+  for sensor in trends.not_compared() { io.print_error(report.not_compared(sensor)) }
+  if not trends.has_compared_a_day() { fail NothingToCompare { left_out } }
   print_outcome(table.take_text(), left_out)
 }
 
@@ -228,6 +234,13 @@ fn main() -> u8 {
         "\"{options.store.text()}\" has no readings: there's no day's file in it",
       )
       store.LeftOut(days) => complain_of_left_out(days)
+      NothingToCompare(nothing) => {
+        _ = complain_of_left_out(nothing.left_out)
+        complain(
+          exit_failed,
+          "nothing to compare: no sensor has a chosen day that's usable and has a base",
+        )
+      }
       io.Error(error) => complain(exit_failed, "{error}")
     }
   }

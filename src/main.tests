@@ -324,6 +324,7 @@ test "a folder has no readings until it has a day's file" (strays: [Stray], is_d
     _ = silo("add", "")
     for stray in strays { write_file("db/{stray.path}", "") }
     for reader in Reader.all { expect run_command("db {reader.arguments}") == no_readings }
+    expect run_command("db warming --rise 2") == no_readings
 
     expect silo("add", "b,2027-01-01T00:00:00Z,20\n") == "added 1 reading, 0 already stored\n"
     if is_damaged { write_file("db/2027-01-01.day", "") }
@@ -771,6 +772,87 @@ test "warming names a bad day in its range, and still compares the others" with 
     write_file("db/2026-03-05.day", "junk\n")
     expect silo("warming --rise 8 --from 2026-03-04 --to 2026-03-04")
       == rise_table(["bin1/top,2026-03-04,9.5,18.5,2026-03-03,1,8.5"])
+  })
+}
+
+fn not_compared(sensors: [Str]) -> Text {
+  reason = "none of its chosen days is usable and has a base"
+  sensors.map(sensor => "silo: {sensor} was not compared: {reason}\n").join("")
+}
+
+const nothing_to_compare =
+  "silo: nothing to compare: no sensor has a chosen day that's usable and has a base\n"
+
+test "warming names a sensor that wasn't compared, and still succeeds" with scenarios {
+  with_tool(() => {
+    add_trial_season()
+    _ = silo("rollup --today 2026-03-13 --raw-days 3 --hourly-days 9")
+    expect silo("add", "bin1/3m,2026-03-02T05:00:00Z,8\n") == "added 1 reading, 0 already stored\n"
+    expect run_command("db warming --rise 0 --days 1") == CommandResult {
+      stdout: rise_table([
+        "bin1/3m,2026-03-03,13,13,2026-03-02,10,3",
+        "bin1/3m,2026-03-04,13.6667,14,2026-03-03,13,0.6667",
+        "bin1/top,2026-03-04,9.5,18.5,2026-03-03,1,8.5",
+        "bin1/3m,2026-03-10,15.5,15.5,2026-03-09,15,0.5",
+      ]),
+      stderr: not_compared(["bin2/3m"]),
+    }
+  })
+}
+
+test "a sensor that's new, has stopped or has too few readings is named, in order" with scenarios {
+  days = [
+    ("gone", 1, 2),
+    ("stopped", 2, 2),
+    ("stopped", 3, 2),
+    ("sparse", 3, 1),
+    ("sparse", 4, 1),
+    ("steady", 3, 2),
+    ("steady", 4, 2),
+    ("new", 4, 2),
+    ("later", 5, 2),
+  ]
+  with_tool(() => {
+    for (sensor, day, count) in days {
+      lines = List.filled_by(count, hour => "{sensor},2027-01-0{day}T0{hour}:00:00Z,20\n")
+      _ = silo("add", lines.join(""))
+    }
+
+    expect run_command(
+      "db warming --rise 2 --days 2 --min-readings 2 --from 2027-01-04 --to 2027-01-04"
+    )
+      == CommandResult {
+        stdout: rise_table([]),
+        stderr: not_compared(["new", "sparse", "stopped"]),
+      }
+  })
+}
+
+test "with nothing to compare, warming prints no table and fails" with scenarios {
+  with_tool(() => {
+    add_trial_season()
+    stderr = not_compared(["bin1/3m", "bin1/top", "bin2/3m"]) + nothing_to_compare
+    expect run_command("db warming --rise 2 --from 2026-03-11")
+      == CommandResult { exit_code: 3, stderr }
+    expect run_command("db warming --rise 2 --min-readings 4")
+      == CommandResult { exit_code: 3, stderr }
+    expect run_command("db warming --rise 2 --from 2026-03-20")
+      == CommandResult { exit_code: 3, stderr: nothing_to_compare }
+  })
+}
+
+test "with nothing to compare, warming still names the days that it left out" with scenarios {
+  with_tool(() => {
+    add_four_days()
+    for date in four_days[..2] { write_file("db/{date}.day", "junk") }
+    deny(["db/2027-01-03.day"])
+    left_out = """
+      silo: this file can't be read, and was left out: "db/2027-01-03.day": access is denied
+      silo: these files are damaged, and were left out: 2027-01-01.day, 2027-01-02.day
+
+      """
+    expect run_command("db warming --rise 2")
+      == CommandResult { exit_code: 3, stderr: not_compared(["a"]) + left_out + nothing_to_compare }
   })
 }
 

@@ -76,6 +76,10 @@ pub fn skipped(sensor: Str, lines: Int) -> Text {
   "silo: skipped {lines} {if lines == 1 { "line" } else { "lines" }} with a fault code from {sensor}"
 }
 
+pub fn not_compared(sensor: Str) -> Text {
+  "silo: {sensor} was not compared: none of its chosen days is usable and has a base"
+}
+
 pub fn rollup(folded: store.Folded) -> Text {
   into_hours = folded.into_hours.with_noun("day", "days")
   "folded {into_hours} into hourly summaries and {folded.into_days} into daily ones\n"

@@ -29,8 +29,8 @@ pub data Rise { day: SensorDay, base: Base }
 
 pub fn Rise.degrees(self) -> Degrees { @day.totals.mean() - @base.mean }
 
-// What's kept of one sensor's days: the usable ones that may still be a base, oldest first.
-type Trend { recent: List<Base> = [] }
+// What's kept of one sensor's days. `recent` has the usable ones that may still be a base.
+type Trend { recent: List<Base> = [], was_compared: Bool = false }
 
 // The days have to come in order.
 fn Trend.add(edit self, rule: Rule, day: SensorDay) -> Rise? {
@@ -42,6 +42,7 @@ fn Trend.add(edit self, rule: Rule, day: SensorDay) -> Rise? {
 
   if not rule.chosen.has(day.date) { return none }
   rise = Rise { day, base: try lowest }
+  @was_compared = true
   if rise.degrees() > rule.rise { rise } else { none }
 }
 
@@ -54,3 +55,10 @@ pub fn Trends.new(rule: Rule) -> Trends { Trends { rule, by_sensor: Map() } }
 pub fn Trends.add(edit self, sensor: Str, day: SensorDay) -> Rise? {
   @by_sensor.get_or_insert(sensor, Trend {}).add(@rule, day)
 }
+
+// The sensors that had days but none compared, in order of name.
+pub fn Trends.not_compared(self) -> List<Text> {
+  @by_sensor.keys().filter(sensor => not @by_sensor[sensor].was_compared).sorted()
+}
+
+pub fn Trends.has_compared_a_day(self) -> Bool { @by_sensor.any((_, trend) => trend.was_compared) }
