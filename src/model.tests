@@ -59,6 +59,19 @@ type Sent =
 data Query { by: Span, from: DayOfMonth?, to: DayOfMonth? }
 data Rollup { raw_days: Kept, more_hourly_days: Kept }
 
+type Few = Int where 1 <= it <= 3
+
+// The rises among `Degrees` that a limit can equal, and those just below.
+table Rise   | units: Int {
+  zero       | 0
+  least      | 1
+  below_half | 4_999
+  half       | 5_000
+  highest    | 99_999_999
+}
+
+data Warming { rise: Rise, days: Few, min_readings: Few, from: DayOfMonth?, to: DayOfMonth? }
+
 // A day's save has two syncs, one on each side of its rename.
 type Syncs = Int where 0 <= it <= 7
 
@@ -72,6 +85,7 @@ type Step =
   | power_cut
   | history(Sensor, Query)
   | hot_spots(Degrees, Query)
+  | warming(Warming)
 
 data ModelDay { readings: List<Reading> = [], span: Span = :reading }
 
@@ -271,6 +285,79 @@ fn check_query(model: Model, command: Str, query: Query, is_wanted: fn(Reading) 
   expect outcome == model.outcome(stdout)
 }
 
+fn Model.units_of(self, sensor: Sensor, day: Int) -> List<Int> {
+  if day < 0 { return [] }
+  @days[day].readings.filter(each => each.sensor == sensor).map(each => each.degrees.units).sorted()
+}
+
+// Returns none if the day isn't compared.
+fn Model.base_of(self, sensor: Sensor, day: Int, query: Warming) -> Int? {
+  if @units_of(sensor, day).size < query.min_readings { return none }
+  var base: Int? = none
+  for earlier in day - query.days..day {
+    units = @units_of(sensor, earlier)
+    if units.size < query.min_readings { continue }
+    if base is some(best) and mean(@units_of(sensor, best)) < mean(units) { continue }
+    base = earlier
+  }
+
+  base
+}
+
+// The model has no readings for the days that are `damaged`, which are in order.
+fn Model.warming(self, query: Warming, damaged: [Int]) -> CommandResult {
+  if @readings().is_empty() and damaged.is_empty() { return no_readings }
+  (first, last) = (query.from else 2, query.to else 4)
+  var stdout = "sensor,date,mean,max,base_date,base_mean,rise\n", compared = List<Sensor>()
+  for day in first..=last {
+    for sensor in Sensor.all {
+      base = @base_of(sensor, day, query) else continue
+      compared.push(sensor)
+      units = @units_of(sensor, day)
+      (after, before) = (mean(units), mean(@units_of(sensor, base)))
+      if after - before <= query.rise.units { continue }
+      stdout.add("{sensor.name},2027-01-0{day},{decimal(after)},{decimal(units[units.size - 1])},")
+      stdout.add("2027-01-0{base},{decimal(before)},{decimal(after - before)}\n")
+    }
+  }
+
+  var stderr = ""
+  in_range = @readings().filter(each => first - query.days <= each.day <= last)
+  for sensor in Sensor.all {
+    if in_range.any(each => each.sensor == sensor) and not compared.has(sensor) {
+      stderr.add("silo: {sensor.name} was not compared: ")
+      stderr.add("none of its chosen days is usable and has a base\n")
+    }
+  }
+
+  names = damaged.filter(day => first - query.days <= day <= last).map(day => "2027-01-0{day}.day")
+  if not names.is_empty() {
+    stderr.add("silo: these files are damaged, and were left out: {names.join(", ")}\n")
+  }
+
+  if compared.is_empty() {
+    stderr.add(
+      "silo: nothing to compare: no sensor has a chosen day that's usable and has a base\n"
+    )
+    return CommandResult { exit_code: 3, stderr }
+  }
+
+  CommandResult { exit_code: if names.is_empty() { 0 } else { 3 }, stdout, stderr }
+}
+
+fn check_warming(model: Model, query: Warming, damaged: [Int] = []) {
+  var arguments = "db warming --rise {decimal(query.rise.units)}"
+  arguments.add(" --days {query.days} --min-readings {query.min_readings}")
+  if query.from is some(day) { arguments.add(" --from 2027-01-0{day}") }
+  if query.to is some(day) { arguments.add(" --to 2027-01-0{day}") }
+  outcome = run_command(arguments)
+  if (query.from else 2) > (query.to else 4) {
+    expect outcome.exit_code == 2 and outcome.stdout == ""
+  } else {
+    expect outcome == model.warming(query, damaged)
+  }
+}
+
 // Finds which of these a day is in, when a kill or a power cut has left that open.
 fn state_found(day: Int, allowed: [ModelDay]) -> ModelDay {
   period = "--from 2027-01-0{day} --to 2027-01-0{day}"
@@ -348,6 +435,7 @@ fn check_step(edit model: Model, step: Step) {
       command = "hot-spots --above {decimal(limit.units)}"
       check_query(model, command, query, each => each.degrees.units > limit.units)
     }
+    :warming(query) => check_warming(model, query)
   }
 }
 
@@ -364,5 +452,27 @@ test "the tool agrees with a model that keeps every reading" (first: [Reading], 
     for sensor in Sensor.all {
       check_step(edit model, :history(sensor, Query { by: :reading, from: none, to: none }))
     }
+  })
+}
+
+// Few of the runs above have enough readings for a rise, so this starts with a dozen.
+test "warming agrees with the model, whenever readings came and whichever day is damaged" (
+  readings: [Reading; 12],
+  keep: Rollup,
+  damaged: DayOfMonth,
+  queries: [Warming; 4],
+) with scenarios {
+  scenarios.run(tool.main, autostart: false, () => {
+    var model = Model {}
+    for reading in readings[..8] { check_add(edit model, [reading]) }
+    for query in queries { check_warming(model, query) }
+
+    check_step(edit model, :rollup(keep))
+    for reading in readings[8..] { check_add(edit model, [reading]) }
+    for query in queries { check_warming(model, query) }
+
+    write_file("db/2027-01-0{damaged}.day", "junk")
+    model.days[damaged] = ModelDay {}
+    for query in queries { check_warming(model, query, [damaged]) }
   })
 }
