@@ -1,6 +1,6 @@
 #!/bin/sh
 # Kills the built program, $PROGRAM, in the middle of adding and rolling up 800,000 readings, and
-# compares each sensor's days with totals that awk works out. It starts in an empty folder.
+# compares each sensor's days and rises with what awk works out. It starts in an empty folder.
 set -eu
 
 # 200 sensors report about every ten minutes for 28 days. Whole degrees keep awk's sums exact.
@@ -21,9 +21,33 @@ awk -F, '{
   for (key in count) print key "," count[key] "," sum[key] "," low[key] "," high[key]
 }' readings.csv | sort > expected
 
+# What `warming --rise 2` reports. Every mean is positive, and is kept in ten-thousandths.
+awk -F, '
+  function degrees(units,    text) {
+    text = sprintf("%.4f", units / 10000)
+    sub(/\.?0+$/, "", text)
+    return text
+  }
+  {
+    day = substr($3, 9, 2) + 0
+    units = int($5 * 10000 / $4)
+    twice_left = 2 * ($5 * 10000 - units * $4)
+    if (twice_left > $4 || (twice_left == $4 && units % 2)) units++
+    mean[day] = units
+    base = 0
+    for (earlier = day - 7; earlier < day; earlier++)
+      if (earlier >= 1 && (!base || mean[earlier] <= mean[base])) base = earlier
+    if (base && units - mean[base] > 20000)
+      printf "%s,2020-02-%02d,%s,%d,2020-02-%02d,%s,%s\n",
+        $1, day, degrees(units), $7, base, degrees(mean[base]), degrees(units - mean[base])
+  }' expected | sort -t, -k2,2 -k1,1 > expected_rises
+[ "$(wc -l < expected_rises)" -gt 1000 ]
+
 check_totals() {
   "$PROGRAM" db hot-spots --above -273.15 > table
   tail -n +2 table | cut -d, -f1-7 | sort | cmp - expected
+  "$PROGRAM" db warming --rise 2 --min-readings 144 > table
+  tail -n +2 table | cmp - expected_rises
 }
 
 # Kills a command as soon as it has replaced or made the given day's file, unless it ends first.
