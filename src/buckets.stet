@@ -135,7 +135,13 @@ pub fn Buckets.folded(self, tier: Tier) -> Buckets {
 }
 
 // The summary of the whole day, or none if it had no readings.
-pub fn Buckets.total(self) -> Summary? { @folded(:day).by_start.get(0) }
+pub fn Buckets.total(self) -> Summary? {
+  claim every samples: [Sample] {
+    if @describes(samples) { is_total_of(result, samples) }
+  }
+
+  @folded(:day).by_start.get(0)
+}
 
 fn Buckets.merge_in(edit self, at: Offset, summary: Summary) {
   claim @tier == old @tier
@@ -165,6 +171,19 @@ pub spec fn is_in_range(held: [Sample], sample: Sample, tier: Tier) -> Bool {
   near = in_bucket(held, tier, tier.bucket_start(sample.at))
   near.any(each => each.temperature <= sample.temperature)
     and near.any(each => each.temperature >= sample.temperature)
+}
+
+// Whether this is the exact summary of all the samples, or none if there aren't any.
+pub spec fn is_total_of(total: Summary?, samples: [Sample]) -> Bool {
+  if total is some(summary) { summary.describes(temperatures(samples)) } else { samples.size == 0 }
+}
+
+// So a day's total depends neither on its tier nor on the order in which its samples came.
+pub proof fn there_is_one_total(a: Summary?, these: [Sample], b: Summary?, those: [Sample]) {
+  require is_permutation(these, those), is_total_of(a, these), is_total_of(b, those)
+  claim a == b
+
+  prove is_permutation(temperatures(these), temperatures(those))
 }
 
 spec fn temperatures(samples: [Sample]) -> [Temperature] {

@@ -52,8 +52,24 @@ pub fn Day.buckets_of(self, sensor: Str) -> Buckets {
 
 // Each sensor's summary of the whole day, in order of name. One damaged series fails them all.
 pub fn Day.totals(self) -> Map<Text, Summary> {
+  claim if @is_sound() { succeeds }
+  claim every sensor: Text, held: [Sample] {
+    if succeeds and @holds(sensor, held) { buckets.is_total_of(result.get(sensor), held) }
+  }
+
   var totals = Map<Text, Summary>()
-  for sensor in @sensors() {
+  sensors = @sensors()
+  for done, sensor in sensors {
+    invariant every name: Text, held: [Sample] {
+      if @holds(name, held) {
+        if sensors[..done].has(name) {
+          buckets.is_total_of(totals.get(name), held)
+        } else {
+          not totals.has(name)
+        }
+      }
+    }
+
     if @buckets_of(sensor).total() is some(total) { totals[sensor] = total }
   }
 

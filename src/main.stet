@@ -144,6 +144,12 @@ fn hot_spots(folder: Path, query: HotSpots) {
 data NothingToCompare { left_out: store.LeftOut }
 
 fn warming(folder: Path, query: Warming) {
+  claim never uses files except [files.read, io.lock]
+
+  // There's only a table, or success, if a day was compared.
+  claim before io.write_stdout(_) { last Trends.has_compared_a_day(_) returned true }
+  claim if succeeds { last Trends.has_compared_a_day(_) returned true }
+
   chosen = store.Period { from: query.from, to: query.to }
   rule = Rule { rise: query.rise, days: query.days, min_readings: query.min_readings, chosen }
   var trends = Trends.new(rule), table = report.RiseTable.new()
