@@ -1,7 +1,8 @@
 # silo
 
 Keeps grain silo temperatures in a folder, folds older readings into hourly and then daily
-summaries, and finds the days on which a sensor ran hot. It can be killed at any moment.
+summaries, and finds the days on which a sensor ran hot or was warming. It can be killed at any
+moment.
 
 Build it with `stet release -o out/silo`, and then try it:
 
@@ -26,6 +27,19 @@ Build it with `stet release -o out/silo`, and then try it:
     sensor,span,start,count,sum,min,max,mean
     bin1/3m,day,2026-03-01T00:00:00Z,3,75,18.5,31.25,25
 
+## A morning check
+Spoiling grain shows first as a steady rise. This compares each sensor's mean for yesterday with the
+week before, using only days that had at least 130 of their 144 ten-minute readings:
+
+    $ day=$(date -u -d yesterday +%F)
+    $ out/silo data warming --rise 2 --min-readings 130 --from $day --to $day
+    silo: bin2/3m was not compared: none of its chosen days is usable and has a base
+    sensor,date,mean,max,base_date,base_mean,rise
+    bin1/3m,2026-03-09,15,15.5,2026-03-02,11,4
+
+Here bin1/3m has risen by 4 degrees, and bin2/3m couldn't be checked. The exit code is 0 with or
+without rows, so it's only an all-clear if the header is all that you see.
+
 ## Commands
 Each follows the store's folder, which `add` creates.
 
@@ -45,13 +59,24 @@ Each follows the store's folder, which `add` creates.
   from. Folding can't be undone, so one that's after the clock's date is refused.
 - **`history SENSOR`** prints a sensor's rows, oldest first, in as much detail as is kept.
 - **`hot-spots --above DEGREES`** prints each sensor's days that had a reading above DEGREES.
+- **`warming --rise DEGREES`** prints each sensor's days whose mean is more than DEGREES above its
+  base's, in order of date and then of sensor. Means are those of `history --by day`. A day is
+  *usable* if it has at least `--min-readings` readings (1 by default). A usable day's *base* is the
+  sensor's usable day with the lowest mean in the `--days` calendar days before it (7 by default,
+  and at most 365), and the latest on a tie. A day without a base isn't compared.
 
-Both queries take `--from DATE` and `--to DATE`, which are included, and `--by reading`, `hour` or
-`day`. A day that's already folded further is shown as it's kept, and `span` says which it is.
+Each query takes `--from DATE` and `--to DATE`, which are included. `history` and `hot-spots` also
+take `--by reading`, `hour` or `day`. A day that's already folded further is shown as it's kept, and
+`span` says which it is.
+
+For `warming`, `--from` and `--to` choose the days to compare, and its *range* begins `--days`
+earlier, to find their bases. Standard error names each sensor that has a reading in the range but
+had no day compared. If no day of any sensor was compared, it prints no table, says "nothing to
+compare" and exits with 3.
 
 The exit code is 1 if readings are refused, 2 for a wrong command line, and 3 if a file is damaged
 or can't be read or written. A rollup or a query names each such day that it meets, and still does
-the others. A rollup doesn't look at the days that stay raw.
+the others. A rollup doesn't look at the days that stay raw, nor `warming` outside its range.
 
 A query or a rollup of a folder with no day's file in it exits with 3, and says that the folder has
 no readings, since it may be the wrong one or on a disk that isn't mounted. One day's file is
@@ -71,6 +96,9 @@ enough, even if it's damaged or outside `--from` and `--to`.
 - `add` starts a new store wherever it's pointed, even on a disk that isn't mounted. Queries then
   answer from that store's days alone.
 - A rollup trusts the clock. One that's set in the future folds days early, which can't be undone.
+- `warming` doesn't name a sensor that has no reading in its range, so the morning check stops
+  naming a dead one after a week. Nor does it name one that had any day compared, even if it has
+  stopped since, so give `--from` to ask about the latest days.
 
 ## How it's stored
 Each day is one checksummed file, such as `2026-03-01.day`, which is only ever replaced whole by a
@@ -81,9 +109,9 @@ share.
 The times that a rollup keeps take a few bytes a day for a sensor that keeps to a schedule, and
 about two bytes a reading if it's a few seconds off each time. A year of 200 punctual sensors at
 ten-minute intervals (10.5 million readings) took 3 s and 670 MB of memory to add at once, 1 s to
-roll up from 45 MB to 10 MB, and 0.3 s at most to query. Input with quotes or a byte-order mark
-takes about 60% more time and memory. An `add` rewrites each day that it touches, so send readings
-in batches.
+roll up from 45 MB to 10 MB, and about half a second at most to query. Input with quotes or a
+byte-order mark takes about 60% more time and memory. An `add` rewrites each day that it touches, so
+send readings in batches.
 
 ## What's proved and what's tested
 **Proved of a day,** for each of its sensors and whatever their readings are:
@@ -98,6 +126,18 @@ in batches.
   from the bytes of the day's file. No other name is taken for that file.
 - In every tier, a reading, an hour or a day is a hot spot just when it had a reading above the
   limit.
+
+**Proved of `warming`,** so long as it's given each sensor's days in order:
+- A sensor's totals for a day are those of the readings counted, whatever their tier and order.
+- A chosen day is picked for a row just when it's usable and its mean is more than `--rise` above
+  that of one of the sensor's usable days in the `--days` before. Its base is the lowest of those,
+  and the latest on a tie.
+- The sensors that it lists as not compared are just those that it was given a day of, and had none
+  compared. It only prints a table, or succeeds, if a day was compared.
+- Its range is from `--days` before `--from` up to `--to`, and it changes no file.
+
+That it's given every sound day of the range, in order, and none of a damaged one, is only tested.
+So is the rounding of means.
 
 **Proved of the commands:**
 - Once a row is split into cells, one whose temperature is a `--fault` code leaves the batch's
@@ -128,6 +168,7 @@ that the first release's files still read the same. The tests:
   disk, and run pairs of commands at once;
 - compare the tool with a model that keeps every reading, over generated adds, rollups, queries,
   kills and power cuts;
-- `kill -9` the built program as it works on 800,000 readings.
+- `kill -9` the built program as it works on 800,000 readings, and compare its totals and rises with
+  awk's.
 
 **Checked at run time:** a file's checksum and date, each time that it's read, and overflow.
