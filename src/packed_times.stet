@@ -63,7 +63,6 @@ pub fn PackedTimes.unpack(self) -> List<Offset>? {
     spec each_gap = if step >= 0 { step } else { gaps_of(@steps[..done]).last() else 0 }
     proof gaps_of_prefix(@steps, done + 1)
     prove every j in start - 1..start - 1 + max(-step, 1) { gaps_of(@steps)[j] == each_gap }
-    prove gaps_of(@steps)[start - 1] == each_gap
     if step >= 0 { gap = try Offset.of(try step.checked_mul(@unit)) }
     if gap == 0 { return none }
     for left in min(step, -1)..0 {
