@@ -940,3 +940,13 @@ test "two commands at once act as if one ran after the other" with scenarios {
     check_concurrent(first.arguments, second.arguments, reads: ["db {details}"])
   })
 }
+
+test "warming sees all of an add that runs at the same time, or none of it" with scenarios {
+  with_tool(() => {
+    _ = silo("add in")
+
+    // Each half of this batch alone would give another rise than the whole does.
+    write_file("late", "a,2027-01-01T08:20:00Z,-60\na,2027-01-02T08:20:00Z,51\n")
+    check_concurrent("db add late", "db warming --rise 0", reads: ["db {details}"])
+  })
+}
