@@ -1,7 +1,12 @@
 # Notes
 
 ## Open questions
-None.
+- What should `--zone` do with a local time that the clocks showed twice, or skipped? The ticket
+  doesn't say. For now it's a bad line, so an export that covers the night when the clocks go back
+  is refused until that hour's lines are given their offsets. Always taking the first or the second
+  would merge two readings into one (rule 1) or put one in the wrong hour (rule 5). Going by the
+  order of the lines would give a reading another time when an export is split or sent again in part
+  (rule 2). A stored reading can't be corrected, and a refused one can be sent again.
 
 ## Rules that must always hold
 1. A reading that was acknowledged is never lost, whenever the program is killed.
@@ -22,6 +27,9 @@ None.
     which they came.
 12. A sensor with a reading in `warming`'s range is always either compared or named as not compared,
     unless all its days there were named as damaged or unreadable.
+13. A batch whose times all have their own zone gives the same answer and the same store, with
+    `--zone` or without.
+14. A local time that's accepted leaves the store just as that instant written in UTC would.
 
 ## Other rules that a user would notice
 - An `add` that's stopped may have stored some of its days and not others. It has acknowledged none.
@@ -31,8 +39,12 @@ None.
   begin with a dash. A blank line or a header is never counted as skipped.
 - Sensors with skipped lines are named in order of name, just before the acknowledgment. A batch
   that's refused names none.
-- A time needs a zone, and is kept to the microsecond. One in the future is accepted, but it has to
-  be in the years 0 to 9999 in UTC. A leap second counts as the second after it.
+- A time needs a zone, its own or `--zone`'s, and is kept to the microsecond. One in the future is
+  accepted, but it has to be in the years 0 to 9999 in UTC. A leap second counts as the second after
+  it, and has to be at the end of June or December in UTC, as 17:59:60 is in Chicago in winter.
+- A `--zone` name has to match in case. Old IANA names, such as `US/Central`, are known too.
+- A local time that the clocks showed twice, or skipped, is a bad line even if it has a `--fault`
+  code.
 - A sensor's name is any text without control characters or direction marks.
 - Spaces around a cell, blank lines, byte-order marks and `sensor,time,temperature` lines are
   ignored wherever they are, so exports can be joined.
