@@ -1,7 +1,9 @@
 // The readings that one `add` is given, as CSV rows of sensor, time and temperature.
 import csv
 import time
+import zone { Zone }
 import ./buckets { Offset, Sample, micros_per_day }
+import ./local_time
 import ./summary { Temperature }
 
 pub type Readings = Map<Text, List<Sample>>
@@ -19,15 +21,20 @@ pub table Problem | message: Literal {
   bad_cells       | "expected sensor,time,temperature"
   bad_sensor      | "the sensor's name is empty or has a control character"
   bad_time        | "expected a time with its zone, such as 2027-01-06T08:00:00Z"
+  bad_local_time  | "expected a date and a time with its seconds, such as 2027-01-06 08:00:00"
+  repeated_time   | "the clocks went back and showed this time twice, so it needs its own offset"
+  skipped_time    | "the clocks went forward and skipped this time, so it needs its own offset"
   bad_temperature | "expected a temperature from -273.15 to 9999.9999, with up to four decimals"
 }
 
 pub data BadLine { line: Int, problem: Problem }
 
 const byte_order_mark = "\u{feff}"
+const date_size = "2027-01-06".size
 
-// `faults` are the codes that a logger writes in place of a dead sensor's temperature.
-pub fn parse(input: [u8], faults: [Text] = []) -> Batch {
+// `faults` are the codes that a logger writes in place of a dead sensor's temperature, and `place`
+// is the zone of any time that doesn't have its own.
+pub fn parse(input: [u8], faults: [Text] = [], place: Zone? = none) -> Batch {
   // A writer that died may have left "3" of "35.2", which couldn't be corrected once it's stored.
   if not input.is_empty() and input.last() != '\n' {
     fail BadLine { line: input.count(byte => byte == '\n') + 1, problem: :cut_off }
@@ -36,18 +43,22 @@ pub fn parse(input: [u8], faults: [Text] = []) -> Batch {
   text = input.utf8() else fail BadLine { line: first_line_not_utf8(input), problem: :not_utf8 }
 
   // Most input is strict CSV already, and a large batch is worth not copying.
-  if not text.has('"') and not text.contains(byte_order_mark) { return parse_strict(text, faults) }
+  if not text.has('"') and not text.contains(byte_order_mark) {
+    return parse_strict(text, faults, place)
+  }
 
   // Each of several joined exports may begin with a mark. One that was left in a name would make
   // another sensor that looks the same.
   unmarked = text.replace(byte_order_mark, "")
-  parse_strict(csv.repair(unmarked, ',', csv.Leniency { trim_around_quotes: true }), faults)
+  parse_strict(csv.repair(unmarked, ',', csv.Leniency { trim_around_quotes: true }), faults, place)
 }
 
-fn parse_strict(text: Str, faults: [Text]) -> Batch {
+fn parse_strict(text: Str, faults: [Text], place: Zone?) -> Batch {
   var rows = csv.reader(text, ','), batch = Batch {}
   while rows.next() catch e { fail BadLine { line: e.line, problem: :not_csv } } {
-    batch.add_row(rows.row, faults) catch problem { fail BadLine { line: rows.line, problem } }
+    batch.add_row(rows.row, faults, place) catch problem {
+      fail BadLine { line: rows.line, problem }
+    }
   }
 
   batch
@@ -60,7 +71,7 @@ fn first_line_not_utf8(input: [u8]) -> Int {
 }
 
 // A header is skipped wherever it is, so that several exports can be joined into one input.
-fn Batch.add_row(edit self, cells: [Text], faults: [Text]) {
+fn Batch.add_row(edit self, cells: [Text], faults: [Text], place: Zone?) {
   // A row with a fault code leaves the readings as they were, and no other row counts as skipped.
   claim if cells.size == 3 and faults.has(cells[2].trim()) {
     identical(@by_date, old @by_date) and @size == old @size
@@ -73,7 +84,7 @@ fn Batch.add_row(edit self, cells: [Text], faults: [Text]) {
     cells[0].trim() == "sensor" and cells[1].trim() == "time" and cells[2].trim() == "temperature"
       or any Batch.add(_, sensor, moment, temperature) returned _ {
         sensor == cells[0].trim()
-          and time.parse(cells[1].trim()) == moment
+          and moment_of(cells[1].trim(), place) == moment
           and summary.parse_temperature(cells[2].trim()) == temperature
       }
   }
@@ -82,7 +93,7 @@ fn Batch.add_row(edit self, cells: [Text], faults: [Text]) {
   [sensor, taken, degrees] = cells.map(cell => cell.trim()) else fail Problem.bad_cells
   if sensor == "sensor" and taken == "time" and degrees == "temperature" { return }
   if not is_sensor_name(sensor) { fail Problem.bad_sensor }
-  moment = time.parse(taken) else fail Problem.bad_time
+  moment = moment_of(taken, place)
   if faults.has(degrees) {
     @skipped.increment(sensor)
     return
@@ -90,6 +101,24 @@ fn Batch.add_row(edit self, cells: [Text], faults: [Text]) {
 
   temperature = summary.parse_temperature(degrees) else fail Problem.bad_temperature
   @add(sensor, moment, temperature)
+}
+
+fn moment_of(taken: Str, place: Zone?) -> Moment {
+  if time.parse(taken) is some(moment) { return moment }
+  local_zone = place else fail Problem.bad_time
+  if has_own_zone(taken) { fail Problem.bad_time }
+  local_time.parse(taken, local_zone) catch refusal {
+    fail match refusal {
+      :invalid => Problem.bad_local_time
+      :repeated => Problem.repeated_time
+      :skipped => Problem.skipped_time
+    }
+  }
+}
+
+// Whether a Z or an offset follows the date, even if the time is bad in some other way.
+fn has_own_zone(taken: Str) -> Bool {
+  taken.size > date_size and taken.bytes[date_size..].any(byte => byte is 'Z' | 'z' | '+' | '-')
 }
 
 fn Batch.add(edit self, sensor: Str, moment: Moment, temperature: Temperature) {

@@ -3,6 +3,8 @@ import cli
 import io
 import system
 import time
+import tzdata
+import zone { Zone }
 import ./batch
 import ./buckets { Tier }
 import ./day
@@ -25,6 +27,7 @@ type Command =
 
 data Add {
   faults: List<cli.AnyText>,  // skip each line that has this text for its temperature
+  zone: Text?,                // where a time with no zone was taken, such as America/Chicago
 }
 
 data Rollup {
@@ -59,7 +62,7 @@ fn is_in_order(from: time.Date?, to: time.Date?) -> Bool {
 }
 
 Options is cli.Cli { store as "STORE", command as "COMMAND" }
-Add is cli.Cli { faults as "--fault CODE" }
+Add is cli.Cli { faults as "--fault CODE", zone as "--zone NAME" }
 Rollup is cli.Cli { today as "--today DATE" }
 
 HotSpots is cli.Cli {
@@ -86,13 +89,14 @@ const exit_failed: u8 = 3
 fn add(folder: Path, file: Path?, settings: Add) {
   // The acknowledgment is only printed once the store has taken the readings that were parsed.
   claim before io.write_stdout(_) {
-    any batch.parse(_, _) returned parsed {
+    any batch.parse(_, _, _) returned parsed {
       any store.add(to, stored) returned _ { to == folder and identical(stored, parsed) }
     }
   }
 
+  place: Zone? = if settings.zone is some(name) { zone_named(name) } else { none }
   faults = settings.faults.map(code => code.text())
-  readings = batch.parse(io.reader_or_stdin(file).read_all(), faults)
+  readings = batch.parse(io.reader_or_stdin(file).read_all(), faults, place)
   added = store.add(folder, readings)
 
   // These come first, so that a kill can't leave a batch acknowledged and its dead sensors unnamed.
@@ -102,6 +106,14 @@ fn add(folder: Path, file: Path?, settings: Add) {
 
   skipped: Int? = if faults.is_empty() { none } else { readings.skipped.values().sum() }
   io.write_stdout(report.acknowledgment(added, readings.size, skipped))
+}
+
+// The rules are built in, so that a time is read as the same instant on every machine.
+fn zone_named(name: Str) -> Zone {
+  tzdata.load(name) else fail cli.invalid(
+    "silo",
+    "--zone has to be a time zone's IANA name, such as America/Chicago",
+  )
 }
 
 fn rollup(folder: Path, settings: Rollup) {

@@ -190,6 +190,125 @@ test "with --fault, the files are just as they'd be without the skipped lines" (
   })
 }
 
+const chicago_export = """
+  sensor,time,temperature
+  bin1/3m,2026-01-15 08:00:00,4.5
+  bin1/3m,2026-07-15T08:00:00,21
+  bin1/3m,2026-07-15 21:30:00.123456,31.5
+  bin1/3m,2026-07-15T08:00:00Z,19
+  bin1/3m,2026-07-15T12:00:00+02:00,20
+
+  """
+
+fn add_chicago_export() {
+  write_file("export.csv", chicago_export)
+  expect silo("add export.csv --zone America/Chicago") == "added 5 readings, 0 already stored\n"
+}
+
+test "with --zone, a time with no zone is local, and any other keeps its own" with scenarios {
+  with_tool(() => {
+    add_chicago_export()
+    expect silo("history bin1/3m") == table([
+      "bin1/3m,reading,2026-01-15T14:00:00Z,1,4.5,4.5,4.5,4.5",
+      "bin1/3m,reading,2026-07-15T08:00:00Z,1,19,19,19,19",
+      "bin1/3m,reading,2026-07-15T10:00:00Z,1,20,20,20,20",
+      "bin1/3m,reading,2026-07-15T13:00:00Z,1,21,21,21,21",
+      "bin1/3m,reading,2026-07-16T02:30:00.123456Z,1,31.5,31.5,31.5,31.5",
+    ])
+  })
+}
+
+test "a reading is the same from any zone, after a rollup and with --fault" with scenarios {
+  with_tool(() => {
+    add_chicago_export()
+    expect silo("rollup --today 2026-07-30")
+      == "folded 2 days into hourly summaries and 1 into daily ones\n"
+    input = """
+      bin1/3m,2026-07-15 22:30:00,21
+      bin1/3m,2026-07-15 22:50:00,23
+      bin1/3m,2026-01-16 00:30:00,4.5
+      bin1/3m,2026-01-16 10:29:59,5.5
+      bin1/6m,2026-07-15 22:50:00,ERR
+
+      """
+    expect run_command("db add --zone Australia/Adelaide --fault ERR", input: input)
+      == CommandResult {
+        stdout: "added 2 readings, 2 already stored, 1 skipped\n",
+        stderr: "silo: skipped 1 line with a fault code from bin1/6m\n",
+      }
+
+    expect silo("history bin1/3m") == table([
+      "bin1/3m,day,2026-01-15T00:00:00Z,2,10,4.5,5.5,5",
+      "bin1/3m,hour,2026-07-15T08:00:00Z,1,19,19,19,19",
+      "bin1/3m,hour,2026-07-15T10:00:00Z,1,20,20,20,20",
+      "bin1/3m,hour,2026-07-15T13:00:00Z,2,44,21,23,22",
+      "bin1/3m,hour,2026-07-16T02:00:00Z,1,31.5,31.5,31.5,31.5",
+    ])
+  })
+}
+
+test "the store doesn't remember a zone, and a bad local time adds nothing" with scenarios {
+  with_tool(() => {
+    add_chicago_export()
+    before = silo(details)
+    good = "bin1/3m,2026-07-15 09:00:00,22\n"
+    expect run_command("db add", input: good) == CommandResult {
+      exit_code: 1,
+      stderr: "silo: nothing was added: line 1: {batch.Problem.bad_time.message}\n",
+    }
+
+    for (rest, problem) in [
+      ("2026-07-15 09:10,22", batch.Problem.bad_local_time),
+      ("2026-07-15,22", batch.Problem.bad_local_time),
+      ("2026-11-01 01:30:00,22", batch.Problem.repeated_time),
+      ("2026-11-01 01:30:00,ERR", batch.Problem.repeated_time),
+      ("2026-03-08 02:30:00,22", batch.Problem.skipped_time),
+    ] {
+      input = "{good}bin1/3m,{rest}\n"
+      expect run_command("db add --zone America/Chicago --fault ERR", input: input)
+        == CommandResult {
+          exit_code: 1,
+          stderr: "silo: nothing was added: line 2: {problem.message}\n",
+        }
+    }
+
+    expect silo(details) == before
+  })
+}
+
+test "both readings of a repeated hour count once they have their offsets" with scenarios {
+  with_tool(() => {
+    input = """
+      a,2026-11-01 00:30:00,20
+      a,2026-11-01 01:30:00-05:00,20
+      a,2026-11-01 01:30:00-06:00,20
+      a,2026-11-01 02:30:00,20
+
+      """
+    expect silo("add --zone America/Chicago", input) == "added 4 readings, 0 already stored\n"
+    expect silo("history a")
+      == header
+        + [5, 6, 7, 8].map(hour => "a,reading,2026-11-01T0{hour}:30:00Z,1,20,20,20,20\n").join("")
+  })
+}
+
+test "a zone that isn't known is a wrong command line, and makes nothing" with scenarios {
+  with_tool(() => {
+    for name in [
+      "America/Chicgo", "america/chicago", "America", "", "+02:00", "localtime", "../UTC",
+    ] {
+      for file in ["", "missing.csv"] {
+        input = "bin1/3m,2026-07-15T14:00:00Z,22\n"
+        outcome = run_command("db add {file} --zone '{name}'", input: input)
+        expect outcome.exit_code == 2 and outcome.stdout == "" and outcome.stderr.contains("--zone")
+      }
+    }
+
+    expect run_command("db history a").stderr == "silo: \"db/\": no such file or folder\n"
+    expect silo("add in --zone US/Central") == "added 5 readings, 0 already stored\n"
+  })
+}
+
 test "add doesn't write over a damaged day" with scenarios {
   with_tool(() => {
     _ = silo("add in")
