@@ -1,3 +1,5 @@
+import tzdata
+
 fn samples_of(batch: Batch, date: Str, sensor: Str) -> List<Sample>? {
   readings = try batch.by_date.get(try time.Date.parse(date))
   try readings.get(sensor)
@@ -69,6 +71,21 @@ test "damaged input is read or refused, with no panic" (at: u8, byte: u8) {
   var input = copy "sensor,time,temperature\n\"a\",9999-12-31T23:59:59.5+01:00,-20.5\n".bytes
   input[Int(at) % input.size] = byte
   _ = parse(input) catch _ {}
+}
+
+test "a damaged local time is read as it would be with its offset, or refused" (at: u8, byte: u8) {
+  var taken = copy each("2016-12-31 17:59:60.5", "9999-12-31T17:59:59").bytes
+  taken[Int(at) % taken.size] = byte
+  place = tzdata.load("Etc/GMT+6")
+  local: Batch? = parse(concat(["a,", taken, ",20\n"]), [], place) catch _ { none }
+  as_sent: Batch? = parse(concat(["a,", taken, ",20\n"])) catch _ { none }
+  with_offset: Batch? = parse(concat(["a,", taken.trim(), "-06:00,20\n"])) catch _ { none }
+  expect local == (as_sent else with_offset)
+}
+
+test "a quoted local time, or one after a byte-order mark, is local too" {
+  row = each("a, \"2026-07-15 08:00:00\" ,20\n", "\u{feff}a,2026-07-15 08:00:00,20\n")
+  expect parse(row, [], tzdata.load("America/Chicago")) == parse("a,2026-07-15T13:00:00Z,20\n")
 }
 
 test "the byte-order mark of a joined export isn't part of its first sensor's name" {

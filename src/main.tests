@@ -292,6 +292,48 @@ test "both readings of a repeated hour count once they have their offsets" with 
   })
 }
 
+// Where a logger is, and its offset from UTC on the 1st and 2nd of January 2027.
+table Site | zone: Str            | ahead: Duration {
+  chicago  | "America/Chicago"    | -6h
+  adelaide | "Australia/Adelaide" | 630m
+  utc      | "UTC"                | 0h
+}
+
+test "local times give the same answer and the same files as their instants in UTC" (
+  lines: [Line],
+  site: Site,
+) with scenarios {
+  in_utc = csv_of(lines)
+  local = in_utc.lines().map(line => {
+    [sensor, taken, degrees] = line.split(',').list() else panic("it has three cells")
+    moment = time.parse(taken) else panic("it's a time")
+    "{sensor},{zone.format("%F %T", moment + site.ahead)},{degrees}\n"
+  })
+
+  faults = "--fault ERR --fault ''"
+  with_tool(() => {
+    outcome = run_command("db add {faults} --zone {site.zone}", input: local.join(""))
+    expect outcome == run_command("plain add {faults}", input: in_utc)
+    for date in four_days {
+      expect read_file_bytes("db/{date}.day") == read_file_bytes("plain/{date}.day")
+    }
+  })
+}
+
+test "--zone changes nothing if every time has its own, even a bad one" (lines: [Line], site: Site)
+    with scenarios {
+  last = each("2027-01-03 01:30:00+01", "2027-02-30T08:00:00Z", "2027-01-03 08:00-06:00")
+  input = "{csv_of(lines)}c,{last},20\n"
+  faults = "--fault ERR --fault ''"
+  with_tool(() => {
+    outcome = run_command("db add {faults} --zone {site.zone}", input: input)
+    expect outcome == run_command("plain add {faults}", input: input)
+    for date in four_days {
+      expect read_file_bytes("db/{date}.day") == read_file_bytes("plain/{date}.day")
+    }
+  })
+}
+
 test "a zone that isn't known is a wrong command line, and makes nothing" with scenarios {
   with_tool(() => {
     for name in [

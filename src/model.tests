@@ -32,11 +32,13 @@ table Degrees | units: Int {
   highest     | 99_999_999
 }
 
-table Zone | suffix: Str | minutes_ahead: Int {
-  utc      | "Z"         | 0
-  india    | "+05:30"    | 330
-  pacific  | "-08:00"    | -480
-  kiribati | "+14:00"    | 840
+// `place` is a name for `--zone` that has this offset in January.
+table Zone | suffix: Str | minutes_ahead: Int | place: Str {
+  utc      | "Z"         | 0                  | "UTC"
+  india    | "+05:30"    | 330                | "Asia/Kolkata"
+  pacific  | "-08:00"    | -480               | "America/Los_Angeles"
+  kiribati | "+14:00"    | 840                | "Pacific/Kiritimati"
+  adelaide | "+10:30"    | 630                | "Australia/Adelaide"
 }
 
 // Its day and hour are in UTC, and its zone is only how it's sent.
@@ -78,6 +80,7 @@ type Syncs = Int where 0 <= it <= 7
 type Step =
   | add(Sent, more: List<Sent>)
   | add_with_faults(List<Sent>, Degrees, more: List<Degrees>)
+  | add_in_zone(List<Sent>, Zone)
   | send_all_again(Zone)
   | rollup(Rollup)
   | killed_add(List<Sent>, after: Syncs)
@@ -228,6 +231,14 @@ fn Rollup.command(self) -> Text {
 fn check_add(edit model: Model, sent: [Reading]) {
   expected = model.add(sent)
   outcome = run_command("db add", input: csv_of(sent))
+  expect outcome.stdout == expected and outcome.exit_code == if expected == "" { 1 } else { 0 }
+}
+
+// The readings that are sent in this zone leave it off, and the others keep their own.
+fn check_add_in_zone(edit model: Model, sent: [Reading], zone: Zone) {
+  expected = model.add(sent)
+  input = csv_of(sent).replace("{zone.suffix},", ",")
+  outcome = run_command("db add --zone {zone.place}", input: input)
   expect outcome.stdout == expected and outcome.exit_code == if expected == "" { 1 } else { 0 }
 }
 
@@ -404,6 +415,7 @@ fn check_step(edit model: Model, step: Step) {
     :add(first, more) => check_add(edit model, model.batch_of(more + [first]))
     :add_with_faults(sent, code, more) =>
       check_add_with_faults(edit model, model.batch_of(sent), more + [code])
+    :add_in_zone(sent, zone) => check_add_in_zone(edit model, model.batch_of(sent), zone)
     :send_all_again(zone) =>
       check_add(edit model, model.readings().reversed().map(each => Reading { ..each, zone }))
     :rollup(keep) => {
