@@ -94,6 +94,16 @@ skipped=$(grep -c -E ',-(10|9)$' readings.csv)
 [ "$(awk '{ lines += $3 } END { print NR, lines }' named)" = "200 $skipped" ]
 check_totals
 
+# The same readings on the clocks of Chicago, six hours behind, are all repeats.
+awk -F, '{
+  hours = substr($2, 9, 2) * 24 + substr($2, 12, 2) - 6
+  date = hours < 24 ? "01-31" : sprintf("02-%02d", hours / 24)
+  printf "%s,2020-%s %02d%s,%s\n", $1, date, hours % 24, substr($2, 14, 6), $3
+}' readings.csv > local.csv
+"$PROGRAM" db add local.csv --zone America/Chicago > printed
+[ "$(cat printed)" = 'added 0 readings, 806400 already stored' ]
+check_totals
+
 # Only the times are left of the readings, and no killed save has left a file behind.
 [ "$(cat db/*.day | wc -c)" -lt $((raw_bytes / 2)) ]
 [ "$(ls -A db | wc -l)" -eq 28 ]
