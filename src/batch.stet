@@ -104,6 +104,17 @@ fn Batch.add_row(edit self, cells: [Text], faults: [Text], place: Zone?) {
 }
 
 fn moment_of(taken: Str, place: Zone?) -> Moment {
+  // A time that has its own zone is read the same whatever the place.
+  claim if time.parse(taken) is some(moment) { succeeds and result == moment }
+  claim if time.parse(taken) is none and (place is none or has_own_zone(taken)) {
+    fails Problem.bad_time
+  }
+
+  // Any other is only accepted as a local time of that place.
+  claim if succeeds and time.parse(taken) is none {
+    place is some(local_zone) and local_time.parse(taken, local_zone) == result
+  }
+
   if time.parse(taken) is some(moment) { return moment }
   local_zone = place else fail Problem.bad_time
   if has_own_zone(taken) { fail Problem.bad_time }

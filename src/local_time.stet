@@ -8,6 +8,21 @@ pub type Refusal = invalid | repeated | skipped
 
 // Takes just what `time.parse` does, with the zone left off.
 pub fn parse(text: Str, place: Zone) -> Moment {
+  claim if succeeds { time.min_millis <= result.ms() <= time.max_millis }
+
+  // A time that's accepted is the one instant at which the place's clocks showed it.
+  claim if succeeds and text.slice(16, 19) != ":60" {
+    time.parse("{text}Z") is some(shown)
+      and if is_mid_calendar(shown) {
+        every moment: Moment { shows(place, moment, shown) == (moment == result) }
+      }
+  }
+
+  // One that's well written is only refused if they showed it more than once, or never.
+  claim if fails and text.slice(16, 19) != ":60" and time.parse("{text}Z") is some(shown) {
+    if is_mid_calendar(shown) { shows_twice(place, shown) or never_shows(place, shown) }
+  }
+
   if text.slice(16, 19) == ":60" { return parse_leap_second(text, place) }
   instant_of(as_if_utc(text), place)
 }
@@ -24,15 +39,50 @@ fn as_if_utc(text: Str) -> Moment { time.parse("{text}Z") else fail Refusal.inva
 
 // `shown` is what the place's clocks showed, read as if it were UTC.
 fn instant_of(shown: Moment, place: Zone) -> Moment {
-  wall = LocalTime { date: time.date(shown), time: time.time_of_day(shown) }
-  whole_ms = match place.to_moment(wall) {
-    :unique(only) => only
-    :ambiguous(..) => fail Refusal.repeated
-    :skipped(..) => fail Refusal.skipped
+  claim if succeeds { time.min_millis <= result.ms() <= time.max_millis }
+  claim if succeeds and is_mid_calendar(shown) {
+    every moment: Moment { shows(place, moment, shown) == (moment == result) }
+  }
+
+  claim if fails and is_mid_calendar(shown) {
+    shows_twice(place, shown) or never_shows(place, shown)
   }
 
   // A LocalTime stops at milliseconds, and readings may differ by less.
-  moment = whole_ms + 1us * shown.micros().floor_mod(1000)
+  wall = LocalTime { date: time.date(shown), time: time.time_of_day(shown) }
+  rest = 1us * shown.micros().floor_mod(1000)
+  moment = match place.to_moment(wall) {
+    :unique(only) => only + rest
+    :ambiguous(first, last) => {
+      prove if is_mid_calendar(shown) {
+        shows(place, first + rest, shown) and shows(place, last + rest, shown)
+      }
+
+      fail Refusal.repeated
+    }
+    :skipped(..) => fail Refusal.skipped
+  }
+
   if not time.min_millis <= moment.ms() <= time.max_millis { fail Refusal.invalid }
   moment
 }
+
+spec fn shows_twice(place: Zone, shown: Moment) -> Bool {
+  any first: Moment, last: Moment {
+    first < last and shows(place, first, shown) and shows(place, last, shown)
+  }
+}
+
+spec fn never_shows(place: Zone, shown: Moment) -> Bool {
+  every moment: Moment { not shows(place, moment, shown) }
+}
+
+// It goes by the offset as the millisecond began. That's the offset all through it in any IANA
+// zone, since their clocks only change on a whole second.
+spec fn shows(place: Zone, moment: Moment, shown: Moment) -> Bool {
+  offset = place.offset_at(moment - 1us * moment.micros().floor_mod(1000))
+  moment.micros() + 1_000_000 * offset.seconds == shown.micros()
+}
+
+// The zone library's claims leave out the calendar's first and last years.
+spec fn is_mid_calendar(shown: Moment) -> Bool { 0 < time.date(shown).year < 9999 }
