@@ -42,7 +42,8 @@
 - A time needs a zone, its own or `--zone`'s, and is kept to the microsecond. One in the future is
   accepted, but it has to be in the years 0 to 9999 in UTC. A leap second counts as the second after
   it, and has to be at the end of June or December in UTC, as 17:59:60 is in Chicago in winter.
-- A `--zone` name has to match in case. Old IANA names, such as `US/Central`, are known too.
+- A `--zone` name has to match in case. Old IANA names, such as `US/Central`, are known too. If
+  `--zone` is given twice, the last one is used.
 - A local time that the clocks showed twice, or skipped, is a bad line even if it has a `--fault`
   code.
 - A sensor's name is any text without control characters or direction marks.

@@ -27,6 +27,20 @@ Build it with `stet release -o out/silo`, and then try it:
     sensor,span,start,count,sum,min,max,mean
     bin1/3m,day,2026-03-01T00:00:00Z,3,75,18.5,31.25,25
 
+## A logger's local times
+If an export has the site's own times, with no zone, name the place:
+
+    $ echo bin2/3m,2026-07-15 08:00:00,21 | out/silo data add --zone America/Chicago
+    added 1 reading, 0 already stored
+    $ out/silo data history bin2/3m
+    sensor,span,start,count,sum,min,max,mean
+    bin2/3m,reading,2026-07-15T13:00:00Z,1,21,21,21,21
+
+When the clocks go back, they show an hour twice, and a time in that hour could be either of two
+instants. So the export for that night is refused until you give that hour's lines their offsets, as
+in `2026-11-01 01:30:00-05:00` for the first time round and `2026-11-01 01:30:00-06:00` for the
+second. The other lines can stay as they are.
+
 ## A morning check
 Spoiling grain shows first as a steady rise. This compares each sensor's mean for yesterday with the
 week before, using only days that had at least 130 of their 144 ten-minute readings:
@@ -54,6 +68,11 @@ Each follows the store's folder, which `add` creates.
   empty cell. The rest of the line still has to be good. It isn't a reading, so a real one can be
   added for its time. The acknowledgment then reads `added 2 readings, 0 already stored, 3 skipped`,
   and standard error has a line for each sensor that had lines skipped, with how many.
+- **`add --zone NAME`** reads each time that has no zone as the local time in NAME, an IANA name
+  such as `America/Chicago`, by the offset that the place had then. Such a time is written like any
+  other, seconds included, with the zone left off. One that the clocks showed twice, or skipped, is
+  a bad line. A time with its own `Z` or offset keeps it, and a batch may have both kinds. The store
+  doesn't remember the zone.
 - **`rollup`** keeps raw readings for today and the 7 days before it (`--raw-days`), hours for the
   90 days before it (`--hourly-days`), and days forever. `--today` gives another day to count back
   from. Folding can't be undone, so one that's after the clock's date is refused.
@@ -88,6 +107,12 @@ enough, even if it's damaged or outside `--from` and `--to`.
 - Once a reading is folded, another temperature for its time passes for a repeat if it's within the
   summary's range.
 - Hours and days are in UTC.
+- `--zone` trusts that the logger kept the place's time, and readings added with the wrong zone
+  can't be moved. For a logger that stays on winter time all year, name a fixed zone, such as
+  `Etc/GMT+6` for six hours *behind* UTC.
+- The zones' rules are built in, from IANA's release 2026f. If a place changes its rules, rebuild
+  with newer ones before adding its later times. One that was added by the old rules stays where it
+  is, and would be a new reading if it were sent again by the new ones.
 - Names are compared byte for byte, so case matters, and so does a no-break space or the way that an
   accent is encoded.
 - An `add` or a rollup waits until no query is running, for as long as queries keep overlapping.
@@ -110,8 +135,8 @@ The times that a rollup keeps take a few bytes a day for a sensor that keeps to 
 about two bytes a reading if it's a few seconds off each time. A year of 200 punctual sensors at
 ten-minute intervals (10.5 million readings) took 3 s and 670 MB of memory to add at once, 1 s to
 roll up from 45 MB to 10 MB, and about half a second at most to query. Input with quotes or a
-byte-order mark takes about 60% more time and memory. An `add` rewrites each day that it touches, so
-send readings in batches.
+byte-order mark takes about 60% more time and memory, and local times take about 20% more time. An
+`add` rewrites each day that it touches, so send readings in batches.
 
 ## What's proved and what's tested
 **Proved of a day,** for each of its sensors and whatever their readings are:
@@ -139,6 +164,15 @@ send readings in batches.
 That it's given every sound day of the range, in order, and none of a damaged one, is only tested.
 So is the rounding of means.
 
+**Proved of reading a row's time,** given the zone's rules:
+- A time that's valid with its own zone is read as the same instant, with `--zone` or without. No
+  other time is accepted without `--zone`.
+- A local time that's accepted is read as the one instant at which the place's clocks showed it.
+- Converting a well-written local time only fails if they showed it more than once, or never.
+
+The last two leave out leap seconds and the years 0 and 9999, which are only tested. So are finding
+a zone's rules by its name, and that every local time gets as far as being converted.
+
 **Proved of the commands:**
 - Once a row is split into cells, one whose temperature is a `--fault` code leaves the batch's
   readings as they were, and no other is counted as skipped. Any other row of three cells, except a
@@ -160,10 +194,11 @@ don't say that a save is all or nothing, that a file still has what was last sav
 take turns. So surviving a kill is tested and not proved. Nor do they say that a command succeeds.
 
 **Only tested:** reading CSV, times and temperatures; that options reach the proved code; that
-`--fault` leaves the same files as the batch would without its skipped lines; noticing damage, and
-carrying on past it; that a rollup gets to every day that's due; which days and sensors a query
-visits; locking; all that's printed, including the means and the numbers in the acknowledgment; and
-that the first release's files still read the same. The tests:
+`--fault` leaves the same files as the batch would without its skipped lines; that `--zone` gives
+the same answer and files as the batch would in UTC; noticing damage, and carrying on past it; that
+a rollup gets to every day that's due; which days and sensors a query visits; locking; all that's
+printed, including the means and the numbers in the acknowledgment; and that the first release's
+files still read the same. The tests:
 - try kills, power cuts and disk errors at the file operations of `add` and `rollup` on a simulated
   disk, and run pairs of commands at once;
 - compare the tool with a model that keeps every reading, over generated adds, rollups, queries,
