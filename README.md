@@ -144,61 +144,64 @@ byte-order mark takes about 60% more time and memory, and local times take about
   in it. That stays true when the day is folded, and when a late reading joins it.
 - A reading is counted just when its time is new, and the other sensors are left as they were. A new
   maximum for the day is never passed over as a repeat.
-- Readings are refused if two in the batch differ for one time, or if one for a stored time is
-  outside the range that's kept for it. They're only refused if two for the same time really differ,
-  so it's always safe to send a counted one again.
-- The summaries, the raw temperatures and the times all come back the same from being packed, and
-  from the bytes of the day's file. No other name is taken for that file.
-- In every tier, a reading, an hour or a day is a hot spot just when it had a reading above the
-  limit.
+- A batch is refused if it has two temperatures for one time, or if its temperature for a stored
+  time is outside the range that's kept for that time. A day only refuses readings when two for the
+  same time really differ, so it's safe to send a counted one again.
+- A day reads back from its file with the same summaries, raw temperatures and times. No file with
+  another name is taken for that day's.
+- A reading, an hour or a day is a hot spot just when it had a reading above the limit, however far
+  it has been folded.
 
 **Proved of `warming`,** so long as it's given each sensor's days in order:
-- A sensor's totals for a day are those of the readings counted, whatever their tier and order.
+- A sensor's count, sum, minimum and maximum for a day are those of its readings, whatever order
+  they came in and however far they've been folded. Working out the mean from them is only tested.
 - A chosen day is picked for a row just when it's usable and its mean is more than `--rise` above
   that of one of the sensor's usable days in the `--days` before. Its base is the lowest of those,
   and the latest on a tie.
-- The sensors that it lists as not compared are just those that it was given a day of, and had none
-  compared. It only prints a table, or succeeds, if a day was compared.
+- Of the sensors that it's given, it lists as not compared just those that had no day compared.
+- It only prints a table, or succeeds, if a day was compared.
 - Its range is from `--days` before `--from` up to `--to`, and it changes no file.
 
-That it's given every sound day of the range, in order, and none of a damaged one, is only tested.
-So is the rounding of means.
-
-**Proved of reading a row's time,** given the zone's rules:
-- A time that's valid with its own zone is read as the same instant, with `--zone` or without. No
-  other time is accepted without `--zone`.
-- A local time that's accepted is read as the one instant at which the place's clocks showed it.
-- Converting a well-written local time only fails if they showed it more than once, or never.
-
-The last two leave out leap seconds and the years 0 and 9999, which are only tested. So are finding
-a zone's rules by its name, and that every local time gets as far as being converted.
+**Proved of a row,** once it has been split into its three cells:
+- It's only skipped if its temperature is a `--fault` code, and such a row never adds a reading. Any
+  other row, except a header, is either refused or filed under its sensor, UTC day and time of day.
+- A valid time with its own zone is read as the same instant, with `--zone` or without. No other
+  time is accepted without `--zone`.
+- A local time that's accepted is read as the one instant at which the place's clocks showed it, by
+  the zone's rules. Converting a well-written one only fails if they showed it more than once, or
+  never. For leap seconds and the years 0 and 9999, both of these are only tested.
 
 **Proved of the commands:**
-- Once a row is split into cells, one whose temperature is a `--fault` code leaves the batch's
-  readings as they were, and no other is counted as skipped. Any other row of three cells, except a
-  header, is either refused or taken as a reading.
-- Once a row's cells have been read, it's filed under its sensor, its UTC day and its time of day.
 - `add` acknowledges only after it has saved each of the batch's days, once, under that day's name.
   Each is the day that it read, with the batch's readings added as above. It only starts a day
-  afresh if the file is missing, and saves nothing if a reading is refused.
-- `rollup` only saves the day that it has just read, with the same readings, in the tier that's due.
-  That tier follows the retention settings. Whatever its options, it never saves the clock's own day
-  or a later one. It reads the clock once, as it starts.
+  afresh if the file was missing, and saves nothing if a reading contradicts another.
+- `rollup` only saves the day that it has just read, with the same readings, folded as far as the
+  retention settings say. Whatever its options, it never saves the clock's own day or a later one.
+- Days are only saved in those two ways. No command removes a file, or writes one except by a synced
+  save of the whole.
 - A query or a rollup only prints its answer, or succeeds, if it has found a day's file in the
   folder that it was given.
-- Nothing else saves a day. No command removes a file, or writes one except by a synced save of the
-  whole.
 
 **Where the proofs stop.** They're about one run, and about files as this version writes them. They
-don't say that a save is all or nothing, that a file still has what was last saved, or that runs
-take turns. So surviving a kill is tested and not proved. Nor do they say that a command succeeds.
+don't say that a command succeeds, that a save is all or nothing, or that runs take turns. So
+surviving a kill is tested and not proved. Nor do they say that the store stays as it was read: if
+its folder is replaced or its link is switched during an `add`, readings can be lost (REVIEWS.md).
 
-**Only tested:** reading CSV, times and temperatures; that options reach the proved code; that
-`--fault` leaves the same files as the batch would without its skipped lines; that `--zone` gives
-the same answer and files as the batch would in UTC; noticing damage, and carrying on past it; that
-a rollup gets to every day that's due; which days and sensors a query visits; locking; all that's
-printed, including the means and the numbers in the acknowledgment; and that the first release's
-files still read the same. The tests:
+**Only tested:**
+- **Input:** splitting it into rows, with none left out; reading temperatures; finding a zone by its
+  name; that every local time gets as far as being converted; and that options reach the proved
+  code.
+- **Whole batches:** that a bad line adds nothing; that `--fault` leaves the same files as the batch
+  would without its skipped lines; and that `--zone` gives the same answer and files as the batch
+  would in UTC.
+- **Leaving nothing out:** that a query visits every day and sensor that it should, in order, and so
+  that `hot-spots` and `warming` report all that they should; and that a rollup gets to every day
+  that's due.
+- **Files:** locking; noticing a damaged day, using none of it and carrying on; and that the first
+  release's files still read the same.
+- **Output:** all that's printed, including the means and the numbers in the acknowledgment.
+
+The tests:
 - try kills, power cuts and disk errors at the file operations of `add` and `rollup` on a simulated
   disk, and run pairs of commands at once;
 - compare the tool with a model that keeps every reading, over generated adds, rollups, queries,
