@@ -1,5 +1,73 @@
 # Reviews
 
+## 2027-01-06, of 3aa67f3
+A second look at the same code. The bug in the review below, which is still open, isn't limited to
+`add`: a rollup loses readings too, and a query gives a false all-clear. There's also one small bug.
+
+### Bug: a rollup writes over another store's day if its path is switched as it runs
+    seq 200000 | sed 's/$/,2026-03-01T08:00:00Z,10/' | silo A add
+    echo b,2026-03-01T08:00:00Z,48 | silo B add
+    ln -s A data
+    silo data rollup & sleep 0.1; ln -s B next; mv -T next data; wait
+    silo B hot-spots --above 30
+
+- **The right answer** has b's 48. It was acknowledged, and a rollup never changes a day's totals
+  (SPEC.md, and rules 1, 3 and 4 in NOTES.md). The rollup could finish in A, or fail.
+- **The program** said that it had folded 1 day, and exited with 0. Then `hot-spots` printed the
+  header alone, in 6 runs of 6. B's day had A's readings in place of its own.
+
+With 30 days of 200 sensors at ten-minute intervals, a rollup takes 0.15 s. A switch in that time
+silently lost a whole day in 6 runs of 10 by a link, and in 2 of 10 by `mv data old; mv B data`.
+README.md warns of this only for `add`.
+
+### Bug: a query gives an all-clear that's true of neither store, after the same switch
+    seq 200000 | sed 's/$/,2026-03-01T08:00:00Z,10/' | silo A add
+    echo a,2026-03-02T08:00:00Z,48 | silo A add
+    printf 'b,2026-03-01T08:00:00Z,48\nb,2026-03-02T08:00:00Z,10\n' | silo B add
+    ln -s A data
+    silo data hot-spots --above 30 & sleep 0.03; ln -s B next; mv -T next data; wait
+
+- **The right answer** is A's hot spot or B's, since each store has one (rule 4), or else a failure.
+- **The program** printed the header alone and exited with 0, in 3 runs of 3. Nothing stored is
+  lost.
+
+### Small bug: a store's path can't end in `/.`
+    echo a,2026-03-01T08:00:00Z,48 | silo data add
+    silo data/. hot-spots --above 30
+
+- **The right answer** has the 48, since that's the same folder. `data/./` and `.` both work. A
+  script gets such a path from `"$PWD/$dir"` when `dir` is `.`.
+- **The program** exits with 3 and says `"(an invalid path, such as one with a name that's empty, .
+  or .., or contains a slash)": the path or the operation is invalid`. So does every other command,
+  though `add` first makes the folder. Nothing is lost.
+
+### For the owner to decide
+1. **An `add` that read nothing still acknowledges.** If `$code` is empty, `add --fault $code
+   r.csv` takes the file's name for the code. With empty standard input, as under cron, it printed
+   `added 0 readings, 0 already stored, 0 skipped` and exited with 0. A script that then deletes the
+   export has lost it. Should empty input be refused, or warned of?
+2. **`--fault -999,85` is taken as one code,** which matches neither. An 85 was stored with no
+   warning, and is a hot spot for good. Sending it again with `--fault 85` says `1 skipped`, but the
+   85 stays. Should a code with a comma be refused?
+
+### Tried, with nothing found
+- 2,980 runs of the built program, each with an error or a signal at one system call on a file, in
+  `add`, `rollup`, `hot-spots` and `warming`. Each day was whole, no run claimed a false success,
+  and running it again finished the job and left no stray file.
+- 228,000 local times in 598 zones against Python's, around the clock changes of six years from
+  1975 to 2400. All agreed in 581 zones. The other 17 are in Morocco, Western Sahara, Canada, Cuba
+  and Baja California. Python had release 2025b, so those may be changes of rule in 2026f, which
+  wasn't at hand to check.
+- 10,000 generated exports that mix quotes, tabs, CRLF, byte-order marks, headers, fault codes and
+  bad lines, checking the rows stored and the line named.
+- Every Unicode character in a sensor's name. Beyond those in NOTES.md, only the line and paragraph
+  separators and 128 private-use characters are refused. Names that look like options or commands.
+- Other odd paths for the store, input from a pipe or a half-read file, and a day's file that's a
+  link to an archive, present or missing.
+- 3,000 damaged days, 100,000 warnings to a slow reader, and a limit of 16 open files.
+- Input meant to be slow: times in reverse or a power of two apart, 2 million repeats, unclosed
+  quotes, a 50 MB name, and `warming --days 365` on ten years of 500 sensors. None took over 8 s.
+
 ## 2027-01-06, of 73d98a6
 One bug, which needs the store to be switched during an `add`.
 
