@@ -1,6 +1,7 @@
 // How the tool finds its store, which may be behind a link, or be switched for another as it runs.
 import file_details
 import io
+import sim
 import server/scenarios {
   CommandResult, read_file_bytes, run_command, set_disk_fault, start_command, wait_for, write_file,
 }
@@ -34,5 +35,84 @@ test "an add doesn't write over a store that's switched in as it saves" with sce
       == CommandResult { stdout: header + "b,day,2026-12-31T00:00:00Z,1,48,48,48,48\n" }
     expect process.stdout() == "added 4 readings, 0 already stored\n"
     expect run_command("A history a").stdout.count(",reading,") == 5
+  })
+}
+
+// The two stores share their days, and any mix of those gives answers that neither store does.
+fn make_stores(first: Str, second: Str) {
+  for (store, temperatures) in [(first, [10, 48, 20]), (second, [47, 11, 30])] {
+    lines = List.filled_by(3, i => "a,2026-03-0{i + 1}T08:00:00Z,{temperatures[i]}\n")
+    add(store, lines.join(""))
+  }
+}
+
+fn files_in(store: Path) -> List<(Text, List<u8>?)> {
+  io.list_names(store).map(name => (name, read_file_bytes("{store}/{name}")))
+}
+
+table Command | arguments: Str {
+  add         | "add in"
+  rollup      | "rollup --today 2026-04-01"
+  history     | "history a"
+  hot_spots   | "hot-spots --above 25"
+  warming     | "warming --rise 2"
+}
+
+const late_readings =
+  "a,2026-03-01T09:00:00Z,1\na,2026-03-03T09:00:00Z,3\na,2026-03-04T09:00:00Z,4\n"
+
+// Where the store that "db" led to is, and where the other one is, once they've been switched.
+table Switch | first: Str | second: Str {
+  by_link    | "A"        | "B"
+  by_move    | "old"      | "db"
+}
+
+fn Switch.point_at_first(self) {
+  match self {
+    :by_link => file_details.make_symlink("A", "db")
+    :by_move => io.rename("A", "db")
+  }
+}
+
+fn Switch.point_at_second(self) {
+  io.rename("db", "old")
+  match self {
+    :by_link => file_details.make_symlink("B", "db")
+    :by_move => io.rename("B", "db")
+  }
+}
+
+test "whenever its store is switched, a command works on one and leaves the other" with scenarios {
+  command = each(Command.all)
+  switch = each(Switch.all)
+  with_tool(() => {
+    write_file("in", late_readings)
+
+    // What the command does to each store if it's left in peace.
+    make_stores("A", "B")
+    (first_before, second_before) = (files_in("A"), files_in("B"))
+    on_first = (run_command("A {command.arguments}"), files_in("A"), second_before)
+    on_second = (run_command("B {command.arguments}"), first_before, files_in("B"))
+
+    var operation = 1
+    loop {
+      for name in ["db", "old", "A", "B"] { io.remove_tree("./{name}") }
+      make_stores("A", "B")
+      switch.point_at_first()
+      (outcome, switched) = sim.pause_at_file_operation(
+        operation,
+        1m,
+        () => run_command("db {command.arguments}"),
+        _ => switch.point_at_second() catch e { panic("the test's disk is sound: {e}") },
+      )
+
+      if switched is none { break }
+      found = (outcome, files_in("./{switch.first}"), files_in("./{switch.second}"))
+      expect found == on_first or found == on_second
+      operation += 1
+    }
+
+    // There was at least one for each day.
+    expect operation > 3
   })
 }
