@@ -116,3 +116,47 @@ test "whenever its store is switched, a command works on one and leaves the othe
     expect operation > 3
   })
 }
+
+const hot_day = "a,day,2026-03-02T00:00:00Z,1,48,48,48,48\n"
+
+// Moves a day's file, and leaves a link to `target` in its place.
+fn link_day(store: Path, moved_to: Path, target: Path) {
+  io.make_folders("{store}/archive")
+  io.rename("{store}/2026-03-02.day", moved_to)
+  file_details.make_symlink(target, "{store}/2026-03-02.day")
+}
+
+test "a day's file that's a link within the store is read, but not saved" with scenarios {
+  store = each("A", "db")
+  with_tool(() => {
+    make_stores("A", "B")
+    file_details.make_symlink("A", "db")
+    file_details.make_symlink("archive", "A/shelf")
+    target: Path = each("archive/hot", "/here/A/archive/hot", "archive/../shelf/hot")
+    link_day("A", "A/archive/hot", target)
+    expect run_command("{store} hot-spots --above 30") == CommandResult { stdout: header + hot_day }
+
+    for command in ["add", Command.rollup.arguments] {
+      outcome = run_command("{store} {command}", input: "a,2026-03-02T09:00:00Z,1\n")
+      expect outcome.exit_code == 3 and outcome.stderr.contains("\"{store}/2026-03-02.day\"")
+    }
+
+    expect file_details.link_target("A/2026-03-02.day") == target.display().bytes
+    expect run_command("{store} hot-spots --above 30") == CommandResult { stdout: header + hot_day }
+  })
+}
+
+test "a day's link that's broken or leaves the store is unreadable" with scenarios {
+  with_tool(() => {
+    make_stores("A", "B")
+    target: Path =
+      each("archive/gone", "archive", "2026-03-02.day", "../hot", "/here/B/2026-03-02.day")
+    link_day("A", "hot", target)
+    outcome = run_command("A hot-spots --above 15")
+    expect outcome.stdout == header + "a,day,2026-03-03T00:00:00Z,1,20,20,20,20\n"
+    expect outcome.exit_code == 3 and outcome.stderr.contains("left out: \"A/2026-03-02.day\"")
+
+    expect run_command("A add", input: "a,2026-03-02T09:00:00Z,1\n").exit_code == 3
+    expect file_details.link_target("A/2026-03-02.day") == target.display().bytes
+  })
+}
