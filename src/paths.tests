@@ -160,3 +160,18 @@ test "a day's link that's broken or leaves the store is unreadable" with scenari
     expect file_details.link_target("A/2026-03-02.day") == target.display().bytes
   })
 }
+
+test "every command treats a path that ends in /. as the folder itself" with scenarios {
+  (spelling, plain) = each(("db/.", "db"), ("db/./.", "db"), ("db//.", "db"), ("./x/./y/.", "x/y"))
+  with_tool(() => {
+    write_file("in", late_readings)
+
+    // The first is an add, which makes the folder.
+    for command in Command.all {
+      outcome = run_command("{spelling} {command.arguments}")
+      expect outcome.exit_code == 0 and outcome == run_command("A {command.arguments}")
+    }
+
+    expect run_command("{plain} history a") == run_command("A history a")
+  })
+}
