@@ -30,6 +30,7 @@
 13. A batch whose times all have their own zone gives the same answer and the same store, with
     `--zone` or without.
 14. A local time that's accepted leaves the store just as that instant written in UTC would.
+15. A command reads and writes one store only, even if its path is pointed at another as it runs.
 
 ## Other rules that a user would notice
 - An `add` that's stopped may have stored some of its days and not others. It has acknowledged none.

@@ -101,6 +101,16 @@ A query or a rollup of a folder with no day's file in it exits with 3, and says 
 no readings, since it may be the wrong one or on a disk that isn't mounted. One day's file is
 enough, even if it's damaged or outside `--from` and `--to`.
 
+## Switching stores
+The store's path may be a link. If it's pointed at another store as a command runs, or another
+folder is moved into its place, the command keeps to the one that it opened and leaves the other
+untouched. It usually finishes there, so an `add` may acknowledge readings that are only in the old
+store. Otherwise it exits with 3, with no table or acknowledgment.
+
+A day's file may be a link to a file within the store's folder. Queries read it, but an `add` or a
+rollup can't save that day, and says so. A link that's broken or leads out of the folder is reported
+as unreadable.
+
 ## Limits
 - A reading is its sensor and time. A rollup discards temperatures but keeps their times, to know a
   repeat from a late reading.
@@ -118,8 +128,8 @@ enough, even if it's damaged or outside `--from` and `--to`.
 - An `add` or a rollup waits until no query is running, for as long as queries keep overlapping.
 - A deleted day isn't noticed, so long as another is left.
 - A stored reading can't be corrected or withdrawn.
-- `add` starts a new store wherever it's pointed, even on a disk that isn't mounted. Queries then
-  answer from that store's days alone.
+- `add` starts a new store wherever it's pointed, even on a disk that isn't mounted, or between the
+  two steps of `mv data old; mv B data`. Queries then answer from that store's days alone.
 - A rollup trusts the clock. One that's set in the future folds days early, which can't be undone.
 - `warming` doesn't name a sensor that has no reading in its range, so the morning check stops
   naming a dead one after a week. Nor does it name one that had any day compared, even if it has
@@ -128,8 +138,8 @@ enough, even if it's damaged or outside `--from` and `--to`.
 ## How it's stored
 Each day is one checksummed file, such as `2026-03-01.day`, which is only ever replaced whole by a
 synced rename. The rename that puts a day's summaries in place also discards what they replace, so
-there's no journal and no recovery step. Commands take turns by a lock on the folder, which queries
-share.
+there's no journal and no recovery step. A command opens the folder once, and reads and saves every
+file through that handle. Commands take turns by a lock on it, which queries share.
 
 The times that a rollup keeps take a few bytes a day for a sensor that keeps to a schedule, and
 about two bytes a reading if it's a few seconds off each time. A year of 200 punctual sensors at
@@ -172,6 +182,8 @@ byte-order mark takes about 60% more time and memory, and local times take about
   never. For leap seconds and the years 0 and 9999, both of these are only tested.
 
 **Proved of the commands:**
+- A command opens only the folder that it was given, and only once. It lists, reads and saves days
+  only through that open folder, never by path.
 - `add` acknowledges only after it has saved each of the batch's days, once, under that day's name.
   Each is the day that it read, with the batch's readings added as above. It only starts a day
   afresh if the file was missing, and saves nothing if a reading contradicts another.
@@ -184,8 +196,8 @@ byte-order mark takes about 60% more time and memory, and local times take about
 
 **Where the proofs stop.** They're about one run, and about files as this version writes them. They
 don't say that a command succeeds, that a save is all or nothing, or that runs take turns. So
-surviving a kill is tested and not proved. Nor do they say that the store stays as it was read: if
-its folder is replaced or its link is switched during an `add`, readings can be lost (REVIEWS.md).
+surviving a kill is tested and not proved. Nor do they say that a day stays as it was read, if
+another program ignores the lock and changes its file.
 
 **Only tested:**
 - **Input:** splitting it into rows, with none left out; reading temperatures; finding a zone by its
@@ -197,13 +209,15 @@ its folder is replaced or its link is switched during an `add`, readings can be 
 - **Leaving nothing out:** that a query visits every day and sensor that it should, in order, and so
   that `hot-spots` and `warming` report all that they should; and that a rollup gets to every day
   that's due.
-- **Files:** locking; noticing a damaged day, using none of it and carrying on; and that the first
-  release's files still read the same.
+- **Files:** locking; finding where a day's link leads, and stopping if the store was switched by
+  then; noticing a damaged day, using none of it and carrying on; and that the first release's files
+  still read the same.
 - **Output:** all that's printed, including the means and the numbers in the acknowledgment.
 
 The tests:
 - try kills, power cuts and disk errors at the file operations of `add` and `rollup` on a simulated
   disk, and run pairs of commands at once;
+- switch the store at each file operation of each command;
 - compare the tool with a model that keeps every reading, over generated adds, rollups, queries,
   kills and power cuts;
 - `kill -9` the built program as it works on 800,000 readings, and compare its totals and rises with

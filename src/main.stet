@@ -12,6 +12,7 @@ import ./report
 import ./retention { Days, Retention }
 import ./rises { Rule, SensorDay, Trends }
 import ./store
+import ./store_folder
 import ./summary { Temperature }
 
 // Keeps grain silo temperatures in the folder STORE, and folds the older ones into summaries.
@@ -76,11 +77,35 @@ Warming is cli.Cli {
 }
 
 // No command removes a file or changes one in place, and every save is synced.
-claim never uses files except [files.read, io.make_folders, io.lock, io.save, io.sync]
-claim before io.save(_, _, durable) { durable }
+claim never uses files except [
+  files.read,
+  io.Folder.open_to_edit,
+  io.Folder.open_or_create,
+  io.Folder.lock,
+  io.Folder.save,
+  io.Folder.sync,
+]
+
+claim before io.Folder.save(_, _, _, _, durable) { durable }
+
+// Files are only reached through an open folder. Beyond opening that, its path is only used to see
+// where a day's link leads.
+claim never uses files except [
+  io.reader_or_stdin,
+  io.Reader.read_all,
+  io.Folder.open_to_read,
+  io.Folder.open_to_edit,
+  io.Folder.open_or_create,
+  io.Folder.lock,
+  io.Folder.list_names,
+  io.Folder.read,
+  io.Folder.save,
+  io.Folder.sync,
+  store_folder.StoreFolder.target_of,
+]
 
 // A day is only saved by the two functions that are proved to keep its readings.
-claim never uses io.save except [store.save]
+claim never uses io.Folder.save except [store.save]
 claim never uses store.save except [store.add, store.roll_up]
 
 const exit_refused: u8 = 1
@@ -156,7 +181,7 @@ fn hot_spots(folder: Path, query: HotSpots) {
 data NothingToCompare { left_out: store.LeftOut }
 
 fn warming(folder: Path, query: Warming) {
-  claim never uses files except [files.read, io.lock]
+  claim never uses files except [files.read, io.Folder.lock]
 
   // There's only a table, or success, if a day was compared.
   claim before io.write_stdout(_) { last Trends.has_compared_a_day(_) returned true }
@@ -185,6 +210,11 @@ fn print_outcome(output: Str, left_out: store.LeftOut) {
 }
 
 fn run(options: Options) {
+  // A command works on one store, wherever its path leads later.
+  claim before io.Folder.open_to_read(path) { may_open(path, options) }
+  claim before io.Folder.open_to_edit(path) { may_open(path, options) }
+  claim before io.Folder.open_or_create(path) { may_open(path, options) }
+
   // Whatever the options, only `add` saves the clock's own day or a later one.
   claim before store.save(_, saved) {
     options.command is :add(..)
@@ -192,13 +222,9 @@ fn run(options: Options) {
   }
 
   // A query or a rollup only prints its answer, or succeeds, if it has found a day in the folder.
-  claim before io.write_stdout(_) {
-    options.command is :add(..) or store.has_found_a_day(options.store.path())
-  }
+  claim before io.write_stdout(_) { options.command is :add(..) or store.has_found_a_day() }
 
-  claim if succeeds {
-    options.command is :add(..) or store.has_found_a_day(options.store.path())
-  }
+  claim if succeeds { options.command is :add(..) or store.has_found_a_day() }
 
   folder = options.store.path()
   match options.command {
@@ -208,6 +234,14 @@ fn run(options: Options) {
     :hot_spots(query) => hot_spots(folder, query)
     :warming(query) => warming(folder, query)
   }
+}
+
+// Whether this is the store's path, and no folder has been opened yet.
+spec fn may_open(path: Path, options: Options) -> Bool {
+  path == options.store.path()
+    and io.Folder.open_to_read never returned _
+    and io.Folder.open_to_edit never returned _
+    and io.Folder.open_or_create never returned _
 }
 
 fn complain(exit_code: u8, message: Str) -> u8 {
@@ -250,6 +284,10 @@ fn main() -> u8 {
       store.NoDays(_) => complain(
         exit_failed,
         "\"{options.store.text()}\" has no readings: there's no day's file in it",
+      )
+      store_folder.Switched(_) => complain(
+        exit_failed,
+        "\"{options.store.text()}\" was moved or pointed at another store during this command",
       )
       store.LeftOut(days) => complain_of_left_out(days)
       NothingToCompare(nothing) => {

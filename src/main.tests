@@ -346,7 +346,7 @@ test "a zone that isn't known is a wrong command line, and makes nothing" with s
       }
     }
 
-    expect run_command("db history a").stderr == "silo: \"db/\": no such file or folder\n"
+    expect run_command("db history a").stderr == "silo: \"db\": no such file or folder\n"
     expect silo("add in --zone US/Central") == "added 5 readings, 0 already stored\n"
   })
 }
@@ -442,7 +442,7 @@ test "a mistyped store or period isn't taken for an empty history" with scenario
   with_tool(() => {
     expect run_command(
       "db {each("history a", "hot-spots --above 30", "warming --rise 2", "rollup")}"
-    ) == CommandResult { exit_code: 3, stderr: "silo: \"db/\": no such file or folder\n" }
+    ) == CommandResult { exit_code: 3, stderr: "silo: \"db\": no such file or folder\n" }
     expect run_command("db history a --from 2027-01-02 --to 2027-01-01").exit_code == 2
   })
 }

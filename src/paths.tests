@@ -39,11 +39,23 @@ test "an add doesn't write over a store that's switched in as it saves" with sce
 }
 
 // The two stores share their days, and any mix of those gives answers that neither store does.
-fn make_stores(first: Str, second: Str) {
-  for (store, temperatures) in [(first, [10, 48, 20]), (second, [47, 11, 30])] {
+fn make_stores() {
+  for (store, temperatures) in [("A", [10, 48, 20]), ("B", [47, 11, 30])] {
     lines = List.filled_by(3, i => "a,2026-03-0{i + 1}T08:00:00Z,{temperatures[i]}\n")
     add(store, lines.join(""))
   }
+}
+
+// Moves a day's file, and leaves a link to `target` in its place.
+fn link_day(store: Path, moved_to: Path, target: Path) {
+  io.make_folders("{store}/archive")
+  io.rename("{store}/2026-03-02.day", moved_to)
+  file_details.make_symlink(target, "{store}/2026-03-02.day")
+}
+
+fn link_both_stores() {
+  link_day("A", "A/archive/first", "archive/first")
+  link_day("B", "B/archive/second", "archive/second")
 }
 
 fn files_in(store: Path) -> List<(Text, List<u8>?)> {
@@ -82,22 +94,38 @@ fn Switch.point_at_second(self) {
   }
 }
 
+// It goes by that name so that its messages do too.
+fn run_as_db(store: Path, command: Command) -> CommandResult {
+  io.rename(store, "db")
+  outcome = run_command("db {command.arguments}")
+  io.rename("db", store)
+  outcome
+}
+
+const stopped_by_switch = CommandResult {
+  exit_code: 3,
+  stderr: "silo: \"db\" was moved or pointed at another store during this command\n",
+}
+
 test "whenever its store is switched, a command works on one and leaves the other" with scenarios {
   command = each(Command.all)
   switch = each(Switch.all)
+  has_linked_day = each(false, true)
   with_tool(() => {
     write_file("in", late_readings)
 
     // What the command does to each store if it's left in peace.
-    make_stores("A", "B")
+    make_stores()
+    if has_linked_day { link_both_stores() }
     (first_before, second_before) = (files_in("A"), files_in("B"))
-    on_first = (run_command("A {command.arguments}"), files_in("A"), second_before)
-    on_second = (run_command("B {command.arguments}"), first_before, files_in("B"))
+    on_first = (run_as_db("A", command), files_in("A"), second_before)
+    on_second = (run_as_db("B", command), first_before, files_in("B"))
 
     var operation = 1
     loop {
       for name in ["db", "old", "A", "B"] { io.remove_tree("./{name}") }
-      make_stores("A", "B")
+      make_stores()
+      if has_linked_day { link_both_stores() }
       switch.point_at_first()
       (outcome, switched) = sim.pause_at_file_operation(
         operation,
@@ -108,7 +136,12 @@ test "whenever its store is switched, a command works on one and leaves the othe
 
       if switched is none { break }
       found = (outcome, files_in("./{switch.first}"), files_in("./{switch.second}"))
-      expect found == on_first or found == on_second
+      if has_linked_day and outcome == stopped_by_switch {
+        expect files_in("./{switch.second}") == second_before
+      } else {
+        expect found == on_first or found == on_second
+      }
+
       operation += 1
     }
 
@@ -119,17 +152,10 @@ test "whenever its store is switched, a command works on one and leaves the othe
 
 const hot_day = "a,day,2026-03-02T00:00:00Z,1,48,48,48,48\n"
 
-// Moves a day's file, and leaves a link to `target` in its place.
-fn link_day(store: Path, moved_to: Path, target: Path) {
-  io.make_folders("{store}/archive")
-  io.rename("{store}/2026-03-02.day", moved_to)
-  file_details.make_symlink(target, "{store}/2026-03-02.day")
-}
-
 test "a day's file that's a link within the store is read, but not saved" with scenarios {
   store = each("A", "db")
   with_tool(() => {
-    make_stores("A", "B")
+    make_stores()
     file_details.make_symlink("A", "db")
     file_details.make_symlink("archive", "A/shelf")
     target: Path = each("archive/hot", "/here/A/archive/hot", "archive/../shelf/hot")
@@ -148,7 +174,7 @@ test "a day's file that's a link within the store is read, but not saved" with s
 
 test "a day's link that's broken or leaves the store is unreadable" with scenarios {
   with_tool(() => {
-    make_stores("A", "B")
+    make_stores()
     target: Path =
       each("archive/gone", "archive", "2026-03-02.day", "../hot", "/here/B/2026-03-02.day")
     link_day("A", "hot", target)

@@ -7,12 +7,13 @@ import time
 import ./batch { Batch }
 import ./day { Day }
 import ./retention { Retention }
+import ./store_folder { StoreFolder, Switched }
 
 // Returns how many of the readings were new, once they're all safe from a kill or a power cut. If
 // it's stopped, some days may have theirs and others not, and adding the batch again finishes it.
-pub fn add(folder: Path, readings: Batch) -> Int {
+pub fn add(path: Path, readings: Batch) -> Int {
   claim if succeeds {
-    save.calls.size == readings.by_date.size and io.save never failed
+    save.calls.size == readings.by_date.size and io.Folder.save never failed
   }
 
   // If a reading is refused, no day is saved, whether it comes before that reading's or after.
@@ -27,16 +28,15 @@ pub fn add(folder: Path, readings: Batch) -> Int {
   }
 
   // All that's saved is one of the batch's days, as it was found and with its readings added.
-  claim before save(to, saved) { to == folder and is_found_day_with(readings, folder, saved) }
+  claim before save(_, saved) { is_found_day_with(readings, saved) }
 
-  io.make_folders(folder)
-  _lock = io.lock("{folder}/")
+  folder = StoreFolder.open_or_create(path)
 
   // Nothing is saved until every day has accepted its readings.
   var days = List<Day>(), added = 0
   for date, by_sensor in readings.by_date {
     invariant days.size + _rest.size() == readings.by_date.size
-    invariant every updated in days { is_found_day_with(readings, folder, updated) }
+    invariant every updated in days { is_found_day_with(readings, updated) }
     invariant every other, _ in readings.by_date {
       _rest.has(other) or days.any(updated => updated.date == other)
     }
@@ -62,14 +62,10 @@ pub fn add(folder: Path, readings: Batch) -> Int {
 
 // Whether this is a day of the batch as it was found in the folder, with the batch's readings
 // added.
-spec fn is_found_day_with(readings: Batch, folder: Path, updated: Day) -> Bool {
-  readings.by_date.get(updated.date) is some(sent)
-    and any load_or_start(from, date) returned found {
-      from == folder
-        and date == updated.date
-        and updated.tier == found.tier
-        and updated.has_added(sent, found)
-    }
+spec fn is_found_day_with(readings: Batch, updated: Day) -> Bool {
+  readings.by_date.get(updated.date) is some(sent) and any load_or_start(_, date) returned found {
+    date == updated.date and updated.tier == found.tier and updated.has_added(sent, found)
+  }
 }
 
 // The days that a rollup or a query passed over, so that one bad file can't hide the hot spots of
@@ -87,13 +83,11 @@ pub fn LeftOut.is_empty(self) -> Bool {
 // How many days a rollup has folded into each tier, and which it couldn't fold.
 pub data Folded { into_hours: Int = 0, into_days: Int = 0, left_out: LeftOut = LeftOut {} }
 
-pub fn roll_up(folder: Path, keep: Retention, today: time.Date) -> Folded {
+pub fn roll_up(path: Path, keep: Retention, today: time.Date) -> Folded {
   // All that's saved is the day that was just read, with the same readings in the tier that's due.
-  claim before save(to, saved) {
-    to == folder
-      and saved.tier == keep.tier_for(saved.date, today)
-      and last load(from, date) returned stored
-      and from == folder
+  claim before save(_, saved) {
+    saved.tier == keep.tier_for(saved.date, today)
+      and last load(_, date) returned stored
       and date == saved.date
       and saved.keeps(stored)
   }
@@ -101,9 +95,9 @@ pub fn roll_up(folder: Path, keep: Retention, today: time.Date) -> Folded {
   claim before save(_, saved) { saved.date.day_number() < today.day_number() }
 
   // A save that fails is always reported.
-  claim if succeeds and result.left_out.unsaved.is_empty() { io.save never failed }
+  claim if succeeds and result.left_out.unsaved.is_empty() { io.Folder.save never failed }
 
-  _lock = io.lock("{folder}/")
+  folder = StoreFolder.open_to_edit(path)
   var folded = Folded {}
   for date in stored_dates(folder) {
     tier = keep.tier_for(date, today)
@@ -125,7 +119,7 @@ pub fn roll_up(folder: Path, keep: Retention, today: time.Date) -> Folded {
   }
 
   // A day that was skipped may have been folded by a run that was killed before its last sync.
-  io.sync(folder)
+  folder.sync()
   folded
 }
 
@@ -135,8 +129,8 @@ pub data Period { from: time.Date?, to: time.Date? }
 pub fn Period.has(self, date: time.Date) -> Bool { (@from else date) <= date <= (@to else date) }
 
 // Visits the stored days of a period in order, one in memory at a time.
-pub fn each_day(folder: Path, period: Period, visit: fn(Day) fails day.Damaged) -> LeftOut {
-  _lock = io.lock("{folder}/", shared: true)
+pub fn each_day(path: Path, period: Period, visit: fn(Day) fails day.Damaged) -> LeftOut {
+  folder = StoreFolder.open_to_read(path)
   var left_out = LeftOut {}
   for date in stored_dates(folder) {
     if not period.has(date) { continue }
@@ -151,16 +145,16 @@ pub fn each_day(folder: Path, period: Period, visit: fn(Day) fails day.Damaged) 
 pub data NoDays {}
 
 // Other names are left alone, such as the temporary file of a save that was killed.
-fn stored_dates(folder: Path) -> List<time.Date> {
-  dates = io.list_names(folder).filter_map(name => date_of(name))
+fn stored_dates(folder: StoreFolder) -> List<time.Date> {
+  dates = folder.list_names().filter_map(name => date_of(name))
   if dates.is_empty() { fail NoDays {} }
   dates
 }
 
 // Whether the folder has been listed, and had the file of some day.
-pub spec fn has_found_a_day(folder: Path) -> Bool {
-  any io.list_names(listed) returned names {
-    listed == folder and names.any(name => date_of(name) is not none)
+pub spec fn has_found_a_day() -> Bool {
+  any io.Folder.list_names(_, below) returned names {
+    below == "" and names.any(name => date_of(name) is not none)
   }
 }
 
@@ -171,39 +165,38 @@ pub proof fn each_day_has_one_name(date: time.Date, name: Str) {
   claim (date_of(name) == date) == (name == file_name(date))
 }
 
-fn load_or_leave_out(folder: Path, date: time.Date, edit left_out: LeftOut) -> Day? {
+fn load_or_leave_out(folder: StoreFolder, date: time.Date, edit left_out: LeftOut) -> Day? {
   load(folder, date) catch failure {
     match failure {
       day.Damaged(_) => left_out.damaged.push(date)
       io.Error(error) => left_out.unreadable.push(error)
+      Switched(switched) => fail switched
     }
 
     return none
   }
 }
 
-fn load_or_start(folder: Path, date: time.Date) -> Day {
+fn load_or_start(folder: StoreFolder, date: time.Date) -> Day {
   claim if succeeds { result.date == date }
 
   // A day only starts empty if it has no file, so one that's damaged or can't be read isn't lost.
   claim if succeeds {
-    (any load(from, on) returned stored {
-      from == folder and on == date and identical(stored, result)
-    })
-      or (load(folder, date) failed io.Error { reason: :missing, .. }
+    (any load(_, on) returned stored { on == date and identical(stored, result) })
+      or (load(_, date) failed io.Error { reason: :missing, .. }
         and every sensor: Text { result.holds(sensor, []) })
   }
 
   load(folder, date) catch io.Error { reason: :missing, .. } { Day.new(date) }
 }
 
-fn load(folder: Path, date: time.Date) -> Day {
+fn load(folder: StoreFolder, date: time.Date) -> Day {
   claim if succeeds { result.date == date }
 
   // If the day's file is as `save` wrote it, this gives the day that was saved.
   claim if succeeds {
-    any io.read(from, _) returned file {
-      from == file_of(folder, date) and every saved: Day {
+    any StoreFolder.read(_, name) returned file {
+      name == file_name(date) and every saved: Day {
         if day.is_file_of(file, saved) and saved.date == date {
           result == saved and result.keeps(saved)
         }
@@ -211,19 +204,17 @@ fn load(folder: Path, date: time.Date) -> Day {
     }
   }
 
-  day.decode(io.read(file_of(folder, date)), date)
+  day.decode(folder.read(file_name(date)), date)
 }
 
-fn save(folder: Path, updated: Day) {
-  claim before io.save(to, file, _) {
-    to == file_of(folder, updated.date) and day.is_file_of(file, updated)
+fn save(folder: StoreFolder, updated: Day) {
+  claim before io.Folder.save(_, name, file, _, _) {
+    name == file_name(updated.date) and day.is_file_of(file, updated)
   }
 
-  claim if succeeds { io.save returned _ }
+  claim if succeeds { io.Folder.save returned _ }
 
-  io.save(file_of(folder, updated.date), updated.encode())
+  folder.save(file_name(updated.date), updated.encode())
 }
-
-fn file_of(folder: Path, date: time.Date) -> Path { "{folder}/{file_name(date)}" }
 
 pub fn file_name(date: time.Date) -> Text { "{date}.day" }
