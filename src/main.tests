@@ -457,6 +457,34 @@ test "a folder that isn't a store doesn't give an all-clear" with scenarios {
   })
 }
 
+const no_readings_in_period = CommandResult {
+  exit_code: 3,
+  stderr: "silo: \"db\" has no readings in that period: there's no day's file for it\n",
+}
+
+test "a stopped logger doesn't look like cool grain" with scenarios {
+  with_tool(() => {
+    _ = silo("add", "bin1/3m,2026-03-01T08:00:00Z,48\nbin1/3m,2026-03-05T08:00:00Z,12\n")
+    for period in ["--from 2026-04-01", "--from 2026-03-02 --to 2026-03-04", "--to 2026-02-28"] {
+      expect run_command("db hot-spots --above 5 {period}") == no_readings_in_period
+      expect silo("history bin1/3m {period}") == header
+    }
+
+    expect silo("hot-spots --above 30 --from 2026-03-02 --to 2026-03-05") == header
+  })
+}
+
+test "a period whose only day is damaged or unreadable has that day named" with scenarios {
+  file = each("2027-02-01.day", "2027-02-01.day/inside")
+  with_tool(() => {
+    _ = silo("add in")
+    write_file("db/{file}", "junk")
+    outcome = run_command("db hot-spots --above 5 --from 2027-02-01")
+    expect outcome.exit_code == 3 and outcome.stdout == header
+    expect outcome.stderr.contains("2027-02-01.day") and not outcome.stderr.contains("no readings")
+  })
+}
+
 // What else a folder may have in it. None of these is a day's file.
 table Stray  | path: Str {
   notes      | "notes.txt"
