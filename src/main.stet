@@ -222,9 +222,22 @@ fn run(options: Options) {
   }
 
   // A query or a rollup only prints its answer, or succeeds, if it has found a day in the folder.
-  claim before io.write_stdout(_) { options.command is :add(..) or store.has_found_a_day() }
+  claim before io.write_stdout(_) {
+    options.command is :add(..) or store.has_found_a_day(none, none)
+  }
 
-  claim if succeeds { options.command is :add(..) or store.has_found_a_day() }
+  claim if succeeds {
+    options.command is :add(..) or store.has_found_a_day(none, none)
+  }
+
+  // `hot-spots` never gives an all-clear, or any table, for a period with no readings.
+  claim before io.write_stdout(_) {
+    if options.command is :hot_spots(query) { store.has_found_a_day(query.from, query.to) }
+  }
+
+  claim if succeeds and options.command is :hot_spots(query) {
+    store.has_found_a_day(query.from, query.to)
+  }
 
   folder = options.store.path()
   match options.command {

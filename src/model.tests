@@ -291,6 +291,14 @@ fn check_query(model: Model, command: Str, query: Query, is_wanted: fn(Reading) 
     return
   }
 
+  has_only_other_days =
+    not model.readings().is_empty() and not model.readings().any(each => first <= each.day <= last)
+  if command.starts_with("hot-spots") and has_only_other_days {
+    stderr = "silo: \"db\" has no readings in that period: there's no day's file for it\n"
+    expect outcome == CommandResult { exit_code: 3, stderr }
+    return
+  }
+
   var stdout: Text = header
   for day in model.days[first..last + 1] { stdout.add(day.rows(query.by, is_wanted)) }
   expect outcome == model.outcome(stdout)
@@ -486,5 +494,22 @@ test "warming agrees with the model, whenever readings came and whichever day is
     write_file("db/2027-01-0{damaged}.day", "junk")
     model.days[damaged] = ModelDay {}
     for query in queries { check_warming(model, query, [damaged]) }
+  })
+}
+
+// Nor do many ask about a period that's empty, in a store that isn't.
+test "hot-spots agrees with the model for every period of a sparse store" (
+  readings: [Reading; 2],
+  limit: Degrees,
+) with scenarios {
+  ends: List<DayOfMonth?> = [none, 2, 3, 4]
+  scenarios.run(tool.main, autostart: false, () => {
+    var model = Model {}
+    for reading in readings { check_add(edit model, [reading]) }
+    for from in ends {
+      for to in ends {
+        check_step(edit model, :hot_spots(limit, Query { by: :day, from, to }))
+      }
+    }
   })
 }

@@ -151,10 +151,14 @@ fn stored_dates(folder: StoreFolder) -> List<time.Date> {
   dates
 }
 
-// Whether the folder has been listed, and had the file of some day.
-pub spec fn has_found_a_day() -> Bool {
+// Whether the folder has been listed, and had the file of some day between these, if they're given.
+pub spec fn has_found_a_day(from: time.Date?, to: time.Date?) -> Bool {
   any io.Folder.list_names(_, below) returned names {
-    below == "" and names.any(name => date_of(name) is not none)
+    below == "" and any name in names {
+      date_of(name) is some(date)
+        and (if from is some(first) { first <= date })
+        and if to is some(last) { date <= last }
+    }
   }
 }
 
