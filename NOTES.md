@@ -18,7 +18,7 @@
    written over, and never keeps a query or a rollup from the other days. Nor does one that can't
    be saved.
 7. A rollup never folds the clock's own day or a later one, whatever options it's given.
-8. A folder with no days in it is never reported as having no hot spots.
+8. `hot-spots` never gives an all-clear for a period with no readings, or for a folder with none.
 9. An `add` with `--fault` leaves the store just as the same batch would without its skipped lines,
    and no other line is ever skipped.
 10. `warming` reports a sensor's day just when it's usable and its mean is more than `--rise` above

@@ -99,7 +99,9 @@ the others. A rollup doesn't look at the days that stay raw, nor `warming` outsi
 
 A query or a rollup of a folder with no day's file in it exits with 3, and says that the folder has
 no readings, since it may be the wrong one or on a disk that isn't mounted. One day's file is
-enough, even if it's damaged or outside `--from` and `--to`.
+enough, even if it's damaged. For `hot-spots`, it has to be within `--from` and `--to`, so that a
+stopped logger can't look like cool grain. If none is, it prints no table, says that there are no
+readings in that period and exits with 3.
 
 ## Switching stores
 The store's path may be a link. If it's pointed at another store as a command runs, or another
@@ -192,7 +194,7 @@ byte-order mark takes about 60% more time and memory, and local times take about
 - Days are only saved in those two ways. No command removes a file, or writes one except by a synced
   save of the whole.
 - A query or a rollup only prints its answer, or succeeds, if it has found a day's file in the
-  folder that it was given.
+  folder that it was given. For `hot-spots`, that day is within `--from` and `--to`.
 
 **Where the proofs stop.** They're about one run, and about files as this version writes them. They
 don't say that a command succeeds, that a save is all or nothing, or that runs take turns. So

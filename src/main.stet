@@ -165,7 +165,8 @@ fn history(folder: Path, sensor: Str, query: History) {
 
 fn hot_spots(folder: Path, query: HotSpots) {
   var table = report.Table.new()
-  left_out = store.each_day(folder, store.Period { from: query.from, to: query.to }, stored => {
+  period = store.Period { from: query.from, to: query.to }
+  left_out = store.each_day(folder, period, needs_a_day: true, stored => {
     for sensor in stored.sensors() {
       shown = stored.buckets_of(sensor).folded(query.by)
       for bucket in shown.hot_spots(query.above) {
@@ -297,6 +298,10 @@ fn main() -> u8 {
       store.NoDays(_) => complain(
         exit_failed,
         "\"{options.store.text()}\" has no readings: there's no day's file in it",
+      )
+      store.NoDaysInPeriod(_) => complain(
+        exit_failed,
+        "\"{options.store.text()}\" has no readings in that period: there's no day's file for it",
       )
       store_folder.Switched(_) => complain(
         exit_failed,

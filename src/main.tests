@@ -498,6 +498,7 @@ table Reader  | arguments: Str {
   history     | "history a"
   hot_spots   | "hot-spots --above 30"
   other_dates | "hot-spots --above 30 --from 2027-06-01"
+  no_history  | "history a --from 2027-06-01"
   rollup      | "rollup"
   nothing_due | "rollup --today 2020-01-01"
 }
@@ -519,7 +520,12 @@ test "a folder has no readings until it has a day's file" (strays: [Stray], is_d
     if is_damaged { write_file("db/2027-01-01.day", "") }
     for reader in Reader.all {
       outcome = run_command("db {reader.arguments}")
-      is_left_out = is_damaged and reader is not :other_dates | :nothing_due
+      if reader == :other_dates {
+        expect outcome == no_readings_in_period
+        continue
+      }
+
+      is_left_out = is_damaged and reader is not :no_history | :nothing_due
       expect outcome.stdout != "" and not outcome.stderr.contains("no readings")
       expect outcome.exit_code == if is_left_out { 3 } else { 0 }
     }

@@ -128,12 +128,22 @@ pub data Period { from: time.Date?, to: time.Date? }
 
 pub fn Period.has(self, date: time.Date) -> Bool { (@from else date) <= date <= (@to else date) }
 
+// The store has days, but none in the period, so its logger may have stopped.
+pub data NoDaysInPeriod {}
+
 // Visits the stored days of a period in order, one in memory at a time.
-pub fn each_day(path: Path, period: Period, visit: fn(Day) fails day.Damaged) -> LeftOut {
+pub fn each_day(
+  path: Path,
+  period: Period,
+  needs_a_day: Bool = false,
+  visit: fn(Day) fails day.Damaged,
+) -> LeftOut {
   folder = StoreFolder.open_to_read(path)
+  dates = stored_dates(folder).filter(date => period.has(date))
+  if needs_a_day and dates.is_empty() { fail NoDaysInPeriod {} }
+
   var left_out = LeftOut {}
-  for date in stored_dates(folder) {
-    if not period.has(date) { continue }
+  for date in dates {
     stored = load_or_leave_out(folder, date, edit left_out) else continue
     visit(stored) catch day.Damaged(_) { left_out.damaged.push(date) }
   }
