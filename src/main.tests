@@ -70,6 +70,22 @@ test "a batch with a bad line or a conflict adds nothing" with scenarios {
   })
 }
 
+const empty_input = CommandResult {
+  exit_code: 1,
+  stderr: "silo: nothing was added: the input is empty\n",
+}
+
+fn has_made_folder() -> Bool { io.exists("db") }
+
+test "an add that took its file's name for a fault code doesn't acknowledge" with scenarios {
+  with_tool(() => {
+    write_file("r.csv", "bin1/3m,2026-03-02T08:00:00Z,47\n")
+    expect run_command("db add --fault r.csv") == empty_input
+    expect not has_made_folder()
+    expect silo("add", "\nsensor,time,temperature\n") == "added 0 readings, 0 already stored\n"
+  })
+}
+
 const dead_sensors = """
   sensor,time,temperature
   bin1/3m,2026-03-01T08:00:00Z,-999
