@@ -64,6 +64,11 @@ fn parse_strict(text: Str, faults: [Text], place: Zone?) -> Batch {
   batch
 }
 
+// Whether there has been a reading, a skipped line or a header, each of which has three cells.
+pub spec fn has_accepted_a_row() -> Bool {
+  any Batch.add_row(_, cells, _, _) returned _ { cells.size == 3 }
+}
+
 fn first_line_not_utf8(input: [u8]) -> Int {
   index = input.split('\n').list().find_where(line => line.utf8() is none)
     else panic("a newline is never inside a character")

@@ -119,6 +119,10 @@ fn add(folder: Path, file: Path?, settings: Add) {
     }
   }
 
+  // Empty input is never acknowledged, and makes no folder.
+  claim before io.write_stdout(_) { batch.has_accepted_a_row() }
+  claim before store.add(_, _) { batch.has_accepted_a_row() }
+
   place: Zone? = if settings.zone is some(name) { zone_named(name) } else { none }
   faults = settings.faults.map(code => code.text())
   readings = batch.parse(io.reader_or_stdin(file).read_all(), faults, place)

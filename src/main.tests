@@ -86,6 +86,43 @@ test "an add that took its file's name for a fault code doesn't acknowledge" wit
   })
 }
 
+// What input may have in it, and still be empty.
+table Filler | text: Str {
+  newline    | "\n"
+  crlf       | "\r\n"
+  space      | " "
+  tab        | "\t"
+  mark       | "\u{feff}"
+}
+
+test "an add is refused as empty unless it has a reading, a skipped line or a header" (
+  fillers: [Filler],
+  is_from_file: Bool,
+) with scenarios {
+  filler = fillers.map(each => "{each.text}").join("")
+  (input, counts) = each(
+    ("{filler}", ""),
+    ("{filler}\n\"\"\n", ""),
+    ("{filler}sensor,time,temperature\n", "0 readings, 0 already stored, 0 skipped"),
+    ("{filler}a,2027-01-01T08:00:00Z,ERR\n", "0 readings, 0 already stored, 1 skipped"),
+    ("a,2027-01-01T08:00:00Z,20\n{filler}\n", "1 reading, 0 already stored, 0 skipped"),
+  )
+  with_tool(() => {
+    write_file("r.csv", input)
+    outcome = if is_from_file {
+      run_command("db add --fault ERR r.csv")
+    } else {
+      run_command("db add --fault ERR", input: input)
+    }
+
+    if counts == "" {
+      expect outcome == empty_input and not has_made_folder()
+    } else {
+      expect outcome.exit_code == 0 and outcome.stdout == "added {counts}\n" and has_made_folder()
+    }
+  })
+}
+
 const dead_sensors = """
   sensor,time,temperature
   bin1/3m,2026-03-01T08:00:00Z,-999
