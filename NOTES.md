@@ -19,7 +19,7 @@
    be saved.
 7. A rollup never folds the clock's own day or a later one, whatever options it's given.
 8. `hot-spots` never gives an all-clear for a period with no readings, or for a folder with none.
-9. An `add` with `--fault` leaves the store just as the same batch would without its skipped lines,
+9. An `add` with `--fault` leaves every day just as the same batch would without its skipped lines,
    and no other line is ever skipped.
 10. `warming` reports a sensor's day just when it's usable and its mean is more than `--rise` above
     that of one of its usable days in the `--days` before.
@@ -31,6 +31,7 @@
     `--zone` or without.
 14. A local time that's accepted leaves the store just as that instant written in UTC would.
 15. A command reads and writes one store only, even if its path is pointed at another as it runs.
+16. An `add` never acknowledges empty input.
 
 ## Other rules that a user would notice
 - An `add` that's stopped may have stored some of its days and not others. It has acknowledged none.
@@ -60,7 +61,9 @@
   left out after them. It names both even when there's nothing to compare.
 - `warming` uses no sensor's part of a damaged day, not even to name that sensor as not compared.
 - An unknown sensor has an empty history, but a query or a rollup of a missing folder fails.
-- An `add` with no readings still makes the folder, which has "no readings" until it gets one.
+- An `add` of only headers or skipped lines still makes the folder, which has "no readings" until it
+  gets one.
+- Blank input is called empty, and not cut off, even if it doesn't end with a newline.
 - An `add` that touches a damaged or unreadable day adds nothing. Restore that file, or move it away
   to start the day again.
 - A rollup needs room for a day's new file, so it can't free space on a disk that's already full.

@@ -61,7 +61,8 @@ Each follows the store's folder, which `add` creates.
   standard input. Its `added` line is the acknowledgment. **If you don't get that line, send the
   readings again.** A sensor has one reading at each instant, and a repeat isn't counted, even after
   a rollup. Nothing is added if a line is bad, the last line has no newline, or a reading
-  contradicts another for the same sensor and time.
+  contradicts another for the same sensor and time. Input with no reading, skipped line or header is
+  refused as empty, and makes no folder. Blank lines and byte-order marks count as nothing.
 - **`add --fault CODE`** skips each line that has CODE for its temperature, such as the -999, 85 or
   ERR that a logger writes for a dead sensor. Repeat it for several codes. They're compared as text,
   without the cell's quotes and the spaces around it, so 85 doesn't match 85.0, and `''` matches an
@@ -93,7 +94,7 @@ earlier, to find their bases. Standard error names each sensor that has a readin
 had no day compared. If no day of any sensor was compared, it prints no table, says "nothing to
 compare" and exits with 3.
 
-The exit code is 1 if readings are refused, 2 for a wrong command line, and 3 if a file is damaged
+The exit code is 1 if the input is refused, 2 for a wrong command line, and 3 if a file is damaged
 or can't be read or written. A rollup or a query names each such day that it meets, and still does
 the others. A rollup doesn't look at the days that stay raw, nor `warming` outside its range.
 
@@ -189,6 +190,8 @@ byte-order mark takes about 60% more time and memory, and local times take about
 - `add` acknowledges only after it has saved each of the batch's days, once, under that day's name.
   Each is the day that it read, with the batch's readings added as above. It only starts a day
   afresh if the file was missing, and saves nothing if a reading contradicts another.
+- `add` only acknowledges, or makes the folder, once it has accepted a reading, a skipped line or a
+  header.
 - `rollup` only saves the day that it has just read, with the same readings, folded as far as the
   retention settings say. Whatever its options, it never saves the clock's own day or a later one.
 - Days are only saved in those two ways. No command removes a file, or writes one except by a synced

@@ -29,18 +29,26 @@ pub table Problem | message: Literal {
 
 pub data BadLine { line: Int, problem: Problem }
 
+// The input has no reading, skipped line or header, so the export may not have been read at all.
+pub data Empty {}
+
 const byte_order_mark = "\u{feff}"
 const date_size = "2027-01-06".size
 
 // `faults` are the codes that a logger writes in place of a dead sensor's temperature, and `place`
 // is the zone of any time that doesn't have its own.
 pub fn parse(input: [u8], faults: [Text] = [], place: Zone? = none) -> Batch {
+  claim if succeeds { has_accepted_a_row() }
+
+  decoded = input.utf8()
+  if decoded is some(whole) and whole.is_blank() { fail Empty {} }
+
   // A writer that died may have left "3" of "35.2", which couldn't be corrected once it's stored.
-  if not input.is_empty() and input.last() != '\n' {
+  if input.last() != '\n' {
     fail BadLine { line: input.count(byte => byte == '\n') + 1, problem: :cut_off }
   }
 
-  text = input.utf8() else fail BadLine { line: first_line_not_utf8(input), problem: :not_utf8 }
+  text = decoded else fail BadLine { line: first_line_not_utf8(input), problem: :not_utf8 }
 
   // Most input is strict CSV already, and a large batch is worth not copying.
   if not text.has('"') and not text.contains(byte_order_mark) {
@@ -54,13 +62,18 @@ pub fn parse(input: [u8], faults: [Text] = [], place: Zone? = none) -> Batch {
 }
 
 fn parse_strict(text: Str, faults: [Text], place: Zone?) -> Batch {
-  var rows = csv.reader(text, ','), batch = Batch {}
+  var rows = csv.reader(text, ','), batch = Batch {}, has_row = false
   while rows.next() catch e { fail BadLine { line: e.line, problem: :not_csv } } {
+    invariant if has_row { has_accepted_a_row() }
+
+    if rows.row is [only] and only.is_blank() { continue }
+    has_row = true
     batch.add_row(rows.row, faults, place) catch problem {
       fail BadLine { line: rows.line, problem }
     }
   }
 
+  if not has_row { fail Empty {} }
   batch
 }
 
@@ -94,7 +107,6 @@ fn Batch.add_row(edit self, cells: [Text], faults: [Text], place: Zone?) {
       }
   }
 
-  if cells is [only] and only.is_blank() { return }
   [sensor, taken, degrees] = cells.map(cell => cell.trim()) else fail Problem.bad_cells
   if sensor == "sensor" and taken == "time" and degrees == "temperature" { return }
   if not is_sensor_name(sensor) { fail Problem.bad_sensor }

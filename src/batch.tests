@@ -26,12 +26,12 @@ test "case matters in a name, and a time is cut to its microsecond" {
   expect samples_of(batch, "2017-01-01", "A") == [Sample { at: 0, temperature: 2 }]
 }
 
-expect parse("") == Batch {}
+expect parse("") fails Empty {}
 
 fn problem_in(line: [u8], faults: [Text] = []) -> Problem? {
-  _ = parse(concat(["a,2027-01-01T00:00:00Z,20\n", line]), faults) catch e {
-    expect e.line == 2
-    return e.problem
+  _ = parse(concat(["a,2027-01-01T00:00:00Z,20\n", line]), faults) catch BadLine(bad) {
+    expect bad.line == 2
+    return bad.problem
   }
 
   none
@@ -148,5 +148,9 @@ test "however exports are written and joined, they give just their readings" (ex
   }
 
   // An empty export may leave a mark on the last line, and that line needs its newline too.
-  expect parse(input + "\n") == expected
+  if exports.all(export => export.header is none and export.rows.is_empty()) {
+    expect parse(input + "\n") fails Empty {}
+  } else {
+    expect parse(input + "\n") == expected
+  }
 }

@@ -290,6 +290,7 @@ fn main() -> u8 {
       cli.Error(error) => cli.report(error)
       batch.BadLine(bad) =>
         complain(exit_refused, "nothing was added: line {bad.line}: {bad.problem.message}")
+      batch.Empty(_) => complain(exit_refused, "nothing was added: the input is empty")
       day.Conflict(conflict) => {
         taken = report.timestamp(conflict.date, conflict.at)
         complain(

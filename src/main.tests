@@ -34,6 +34,7 @@ fn silo(command: Str, input: Str = "") -> Text {
   outcome.stdout
 }
 
+const input_header = "sensor,time,temperature\n"
 const header = "sensor,span,start,count,sum,min,max,mean\n"
 
 fn table(rows: [Str]) -> Text { header + rows.map(row => "{row}\n").join("") }
@@ -43,7 +44,7 @@ test "add acknowledges new readings and repeats" with scenarios {
     expect silo("add in") == "added 5 readings, 0 already stored\n"
     expect silo("add", two_days + "b,2027-01-01T09:00:01Z,30\n")
       == "added 1 reading, 5 already stored\n"
-    expect silo("add", "") == "added 0 readings, 0 already stored\n"
+    expect silo("add", input_header) == "added 0 readings, 0 already stored\n"
     expect silo("add -", two_days) == "added 0 readings, 5 already stored\n"
 
     many = List.filled_by(1000, sensor => "{sensor},2027-01-01T00:00:00Z,20\n").join("")
@@ -235,8 +236,9 @@ test "with --fault, the files are just as they'd be without the skipped lines" (
   kept = lines.filter(line => not faults.any(fault => fault.code == line.cell.code))
   options = faults.map(fault => "--fault '{fault.code}'").join(" ")
   with_tool(() => {
-    outcome = run_command("db add {options}", input: csv_of(lines))
-    expect outcome.exit_code == run_command("plain add", input: csv_of(kept)).exit_code
+    outcome = run_command("db add {options}", input: input_header + csv_of(lines))
+    expect outcome.exit_code
+      == run_command("plain add", input: input_header + csv_of(kept)).exit_code
     for date in four_days {
       expect read_file_bytes("db/{date}.day") == read_file_bytes("plain/{date}.day")
     }
@@ -564,7 +566,7 @@ const no_readings = CommandResult {
 test "a folder has no readings until it has a day's file" (strays: [Stray], is_damaged: Bool)
     with scenarios {
   with_tool(() => {
-    _ = silo("add", "")
+    _ = silo("add", input_header)
     for stray in strays { write_file("db/{stray.path}", "") }
     for reader in Reader.all { expect run_command("db {reader.arguments}") == no_readings }
     expect run_command("db warming --rise 2") == no_readings

@@ -181,7 +181,7 @@ fn Model.contradicts(self, reading: Reading, batch: [Reading]) -> Bool {
 
 // Returns what the tool prints, which is nothing if it refuses the batch.
 fn Model.add(edit self, sent: [Reading]) -> Text {
-  if sent.any(reading => @contradicts(reading, sent)) { return "" }
+  if sent.is_empty() or sent.any(reading => @contradicts(reading, sent)) { return "" }
   var added = 0
   for reading in sent {
     edit day = @days[reading.day]
@@ -464,7 +464,8 @@ test "the tool agrees with a model that keeps every reading" (first: [Reading], 
     with scenarios {
   scenarios.run(tool.main, autostart: false, () => {
     var model = Model {}
-    check_add(edit model, [])
+    expect run_command("db add", input: "sensor,time,temperature\n")
+      == CommandResult { stdout: "added 0 readings, 0 already stored\n" }
     for reading in first { check_add(edit model, [reading]) }
     for step in steps { check_step(edit model, step) }
     for day in 2..today { _ = state_found(day, [model.days[day]]) }
