@@ -190,6 +190,19 @@ test "any text can be a code, and a batch of just such lines makes no day" with 
   })
 }
 
+const joined_codes = CommandResult {
+  exit_code: 2,
+  stderr: "silo: a fault code can't have a comma, so repeat --fault for each code (see --help)\n",
+}
+
+test "fault codes that are joined by a comma don't let an 85 be stored" with scenarios {
+  with_tool(() => {
+    expect run_command("db add --fault -999,85", input: "bin1/3m,2026-03-03T08:00:00Z,85\n")
+      == joined_codes
+    expect not has_made_folder()
+  })
+}
+
 test "a batch that's refused with --fault adds nothing, and names no dead sensor" with scenarios {
   (line, problem) = each(
     ("a,yesterday,-999", "line 3: {batch.Problem.bad_time.message}"),
