@@ -258,6 +258,26 @@ test "with --fault, the files are just as they'd be without the skipped lines" (
   })
 }
 
+test "a comma anywhere in any code is a wrong command line, whatever the input" (
+  earlier: [Cell],
+  halves: [Cell; 2],
+  later: [Cell],
+  lines: [Line],
+) with scenarios {
+  separator = each(" ", "=")
+  codes = earlier.map(cell => "{cell.code}")
+    + ["{halves[0].code},{halves[1].code}"]
+    + later.map(cell => "{cell.code}")
+  options = codes.map(code => "--fault{separator}'{code}'").join(" ")
+  with_tool(() => {
+    for file in ["", "missing.csv"] {
+      expect run_command("db add {file} {options}", input: csv_of(lines)) == joined_codes
+    }
+
+    expect not has_made_folder()
+  })
+}
+
 const chicago_export = """
   sensor,time,temperature
   bin1/3m,2026-01-15 08:00:00,4.5
