@@ -120,6 +120,8 @@ as unreadable.
 - Once a reading is folded, another temperature for its time passes for a repeat if it's within the
   summary's range.
 - Hours and days are in UTC.
+- A `--fault` code can't have a comma in it. `--fault -999,85` is a wrong command line, so write
+  `--fault -999 --fault 85`.
 - `--zone` trusts that the logger kept the place's time, and readings added with the wrong zone
   can't be moved. For a logger that stays on winter time all year, name a fixed zone, such as
   `Etc/GMT+6` for six hours *behind* UTC.

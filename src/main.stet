@@ -30,6 +30,8 @@ data Add {
   faults: List<cli.AnyText>,  // skip each line that has this text for its temperature
   zone: Text?,                // where a time with no zone was taken, such as America/Chicago
 }
+  where not faults.any(code => code.text().has(',')),
+    "a fault code can't have a comma, so repeat --fault for each code"
 
 data Rollup {
   raw_days: Days = 7,      // how many days before today keep their readings
