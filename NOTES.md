@@ -1,12 +1,7 @@
 # Notes
 
 ## Open questions
-- What should `--zone` do with a local time that the clocks showed twice, or skipped? The ticket
-  doesn't say. For now it's a bad line, so an export that covers the night when the clocks go back
-  is refused until that hour's lines are given their offsets. Always taking the first or the second
-  would merge two readings into one (rule 1) or put one in the wrong hour (rule 5). Going by the
-  order of the lines would give a reading another time when an export is split or sent again in part
-  (rule 2). A stored reading can't be corrected, and a refused one can be sent again.
+None.
 
 ## Rules that must always hold
 1. A reading that was acknowledged is never lost, whenever the program is killed.
@@ -65,5 +60,8 @@
   gets one.
 - Blank input is called empty, and not cut off, even if it doesn't end with a newline.
 - An `add` that touches a damaged or unreadable day adds nothing. Restore that file, or move it away
-  to start the day again.
+  to start the day again. Stop adds and rollups first, and send that day's readings again
+  afterwards.
+- An `add` that touches a day whose file is a link, even a broken one, may have saved other days by
+  the time that it fails. It acknowledges none.
 - A rollup needs room for a day's new file, so it can't free space on a disk that's already full.

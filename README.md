@@ -125,6 +125,8 @@ as unreadable.
 - `--zone` trusts that the logger kept the place's time, and readings added with the wrong zone
   can't be moved. For a logger that stays on winter time all year, name a fixed zone, such as
   `Etc/GMT+6` for six hours *behind* UTC.
+- `--zone EST` and `--zone MST` have no summer time, so a summer export from New York or Denver
+  would be stored an hour late. Name the place, as in `America/New_York`.
 - The zones' rules are built in, from IANA's release 2026f. If a place changes its rules, rebuild
   with newer ones before adding its later times. One that was added by the old rules stays where it
   is, and would be a new reading if it were sent again by the new ones.
@@ -132,6 +134,8 @@ as unreadable.
   accent is encoded.
 - An `add` or a rollup waits until no query is running, for as long as queries keep overlapping.
 - A deleted day isn't noticed, so long as another is left.
+- Nor is an older copy of a day's file. Before you restore one, stop adds and rollups. Afterwards,
+  send that day's readings again.
 - A stored reading can't be corrected or withdrawn.
 - `add` starts a new store wherever it's pointed, even on a disk that isn't mounted, or between the
   two steps of `mv data old; mv B data`. Queries then answer from that store's days alone.

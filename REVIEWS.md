@@ -1,4 +1,6 @@
 # Reviews
+\nThe bugs below are fixed, and the owner has settled the questions. README.md and NOTES.md say what
+holds now.
 
 ## 2027-01-06, of 3aa67f3
 A second look at the same code. The bug in the review below, which is still open, isn't limited to

@@ -350,7 +350,9 @@ test "the store doesn't remember a zone, and a bad local time adds nothing" with
       ("2026-07-15,22", batch.Problem.bad_local_time),
       ("2026-11-01 01:30:00,22", batch.Problem.repeated_time),
       ("2026-11-01 01:30:00,ERR", batch.Problem.repeated_time),
+      ("2026-11-01 01:00:00,ERR", batch.Problem.repeated_time),
       ("2026-03-08 02:30:00,22", batch.Problem.skipped_time),
+      ("2026-03-08 02:30:00,ERR", batch.Problem.skipped_time),
     ] {
       input = "{good}bin1/3m,{rest}\n"
       expect run_command("db add --zone America/Chicago --fault ERR", input: input)
