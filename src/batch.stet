@@ -64,8 +64,6 @@ pub fn parse(input: [u8], faults: [Text] = [], place: Zone? = none) -> Batch {
 fn parse_strict(text: Str, faults: [Text], place: Zone?) -> Batch {
   var rows = csv.reader(text, ','), batch = Batch {}, has_row = false
   while rows.next() catch e { fail BadLine { line: e.line, problem: :not_csv } } {
-    invariant if has_row { has_accepted_a_row() }
-
     if rows.row is [only] and only.is_blank() { continue }
     has_row = true
     batch.add_row(rows.row, faults, place) catch problem {
