@@ -1,5 +1,6 @@
 # Reviews
-\nThe bugs below are fixed, and the owner has settled the questions. README.md and NOTES.md say what
+
+The bugs below are fixed, and the owner has settled the questions. README.md and NOTES.md say what
 holds now.
 
 ## 2027-01-06, of 3aa67f3
