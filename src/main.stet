@@ -222,6 +222,11 @@ fn run(options: Options) {
   claim before io.Folder.open_to_edit(path) { may_open(path, options) }
   claim before io.Folder.open_or_create(path) { may_open(path, options) }
 
+  // The only file that's read by its path is the input.
+  claim before io.reader_or_stdin(path) {
+    options.command is :add(file, _) and path == file?.path()
+  }
+
   // Whatever the options, only `add` saves the clock's own day or a later one.
   claim before store.save(_, saved) {
     options.command is :add(..)
