@@ -180,8 +180,9 @@ fn Model.contradicts(self, reading: Reading, batch: [Reading]) -> Bool {
 }
 
 // Returns what the tool prints, which is nothing if it refuses the batch.
-fn Model.add(edit self, sent: [Reading]) -> Text {
-  if sent.is_empty() or sent.any(reading => @contradicts(reading, sent)) { return "" }
+fn Model.add(edit self, lines: [Reading], codes: [Degrees] = []) -> Text {
+  sent = lines.filter(each => not codes.has(each.degrees))
+  if lines.is_empty() or sent.any(reading => @contradicts(reading, sent)) { return "" }
   var added = 0
   for reading in sent {
     edit day = @days[reading.day]
@@ -246,7 +247,7 @@ fn check_add_in_zone(edit model: Model, sent: [Reading], zone: Zone) {
 fn check_add_with_faults(edit model: Model, sent: [Reading], codes: [Degrees]) {
   options = codes.map(code => "--fault {decimal(code.units)}").join(" ")
   outcome = run_command("db add {options}", input: csv_of(sent))
-  expected = model.add(sent.filter(each => not codes.has(each.degrees)))
+  expected = model.add(sent, codes)
   if expected == "" {
     expect outcome.exit_code == 1
       and outcome.stdout == ""
