@@ -1,43 +1,15 @@
 // These tests run the real main on a simulated machine.
 import file_details
 import time
+import zone
 import server/scenarios {
-  CommandResult, check_all_or_nothing, check_concurrent, checkpoint, main_host, move_clock,
-  power_loss, read_file, read_file_bytes, remove_file, run_command, set_disk_fault, write_file,
+  CommandResult, check_all_or_nothing, check_concurrent, main_host, power_loss, read_file,
+  read_file_bytes, remove_file, run_command, set_disk_fault, write_file,
 }
-
-const two_days = """
-  a,2027-01-01T08:10:00Z,20
-  a,2027-01-01T08:40:00Z,35.5
-  a,2027-01-01T09:00:00Z,21
-  b,2027-01-01T09:00:00Z,30
-  a,2027-01-02T00:00:00Z,-1.25
-
-  """
-
-fn set_clock(to: Str) {
-  moment = time.parse(to) else panic("it's a time")
-  move_clock(moment - Moment.from_ms(checkpoint().at))
+import ./tests/helpers {
+  add_four_days, details, expect_same_files, four_days, has_made_folder, header, input_header,
+  no_readings, rise_table, rollups, set_clock, silo, table, totals, two_days, with_tool,
 }
-
-fn with_tool(scene: fn()) {
-  scenarios.run(main, autostart: false, files: [("in", two_days)], () => {
-    set_clock("2028-01-01T09:00:00Z")
-    scene()
-  })
-}
-
-// Runs a command that has to succeed, and returns what it printed.
-fn silo(command: Str, input: Str = "") -> Text {
-  outcome = run_command("db {command}", input: input)
-  expect outcome.exit_code == 0 and outcome.stderr == ""
-  outcome.stdout
-}
-
-const input_header = "sensor,time,temperature\n"
-const header = "sensor,span,start,count,sum,min,max,mean\n"
-
-fn table(rows: [Str]) -> Text { header + rows.map(row => "{row}\n").join("") }
 
 test "add acknowledges new readings and repeats" with scenarios {
   with_tool(() => {
@@ -75,8 +47,6 @@ const empty_input = CommandResult {
   exit_code: 1,
   stderr: "silo: nothing was added: the input is empty\n",
 }
-
-fn has_made_folder() -> Bool { io.exists("db") }
 
 test "an add that took its file's name for a fault code doesn't acknowledge" with scenarios {
   with_tool(() => {
@@ -252,9 +222,7 @@ test "with --fault, the files are just as they'd be without the skipped lines" (
     outcome = run_command("db add {options}", input: input_header + csv_of(lines))
     expect outcome.exit_code
       == run_command("plain add", input: input_header + csv_of(kept)).exit_code
-    for date in four_days {
-      expect read_file_bytes("db/{date}.day") == read_file_bytes("plain/{date}.day")
-    }
+    expect_same_files("db", "plain")
   })
 }
 
@@ -377,8 +345,7 @@ test "both readings of a repeated hour count once they have their offsets" with 
       """
     expect silo("add --zone America/Chicago", input) == "added 4 readings, 0 already stored\n"
     expect silo("history a")
-      == header
-        + [5, 6, 7, 8].map(hour => "a,reading,2026-11-01T0{hour}:30:00Z,1,20,20,20,20\n").join("")
+      == table([5, 6, 7, 8].map(hour => "a,reading,2026-11-01T0{hour}:30:00Z,1,20,20,20,20"))
   })
 }
 
@@ -404,9 +371,7 @@ test "local times give the same answer and the same files as their instants in U
   with_tool(() => {
     outcome = run_command("db add {faults} --zone {site.zone}", input: local.join(""))
     expect outcome == run_command("plain add {faults}", input: in_utc)
-    for date in four_days {
-      expect read_file_bytes("db/{date}.day") == read_file_bytes("plain/{date}.day")
-    }
+    expect_same_files("db", "plain")
   })
 }
 
@@ -418,9 +383,7 @@ test "--zone changes nothing if every time has its own, even a bad one" (lines: 
   with_tool(() => {
     outcome = run_command("db add {faults} --zone {site.zone}", input: input)
     expect outcome == run_command("plain add {faults}", input: input)
-    for date in four_days {
-      expect read_file_bytes("db/{date}.day") == read_file_bytes("plain/{date}.day")
-    }
+    expect_same_files("db", "plain")
   })
 }
 
@@ -593,11 +556,6 @@ table Reader  | arguments: Str {
   nothing_due | "rollup --today 2020-01-01"
 }
 
-const no_readings = CommandResult {
-  exit_code: 3,
-  stderr: "silo: \"db\" has no readings: there's no day's file in it\n",
-}
-
 test "a folder has no readings until it has a day's file" (strays: [Stray], is_damaged: Bool)
     with scenarios {
   with_tool(() => {
@@ -739,7 +697,7 @@ test "every hot sensor of a day is reported, in order of name" with scenarios {
     _ = silo("add", sensors.reversed().map(name => "{name},2027-01-01T08:00:00Z,40\n").join(""))
     _ = silo(each(rollups))
     expect silo("hot-spots --above 30")
-      == header + sensors.map(name => "{name},day,2027-01-01T00:00:00Z,1,40,40,40,40\n").join("")
+      == table(sensors.map(name => "{name},day,2027-01-01T00:00:00Z,1,40,40,40,40"))
   })
 }
 
@@ -774,15 +732,8 @@ test "a rollup or a query names a damaged day, and does the others" with scenari
   })
 }
 
-const four_days: List<Text> = ["2027-01-01", "2027-01-02", "2027-01-03", "2027-01-04"]
-
-fn add_four_days() {
-  _ = silo("add", four_days.map(date => "a,{date}T08:00:00Z,40\n").join(""))
-}
-
-fn day_rows(dates: [Text]) -> Text {
-  header + dates.map(date => "a,day,{date}T00:00:00Z,1,40,40,40,40\n").join("")
-}
+// The row for one of the days that `add_four_days` adds.
+fn day_row(date: Text) -> Text { "a,day,{date}T00:00:00Z,1,40,40,40,40" }
 
 test "however many days are damaged, each is named and the others are done" with scenarios {
   var damaged = List<Text>(), sound = List<Text>()
@@ -805,7 +756,7 @@ test "however many days are damaged, each is named and the others are done" with
     expect damaged.all(date => read_file("db/{date}.day") == "junk")
     for query in ["history a", "hot-spots --above 30"] {
       expect run_command("db {query}")
-        == CommandResult { exit_code: 3, stdout: day_rows(sound), stderr }
+        == CommandResult { exit_code: 3, stdout: table(sound.map(day_row)), stderr }
     }
   })
 }
@@ -838,7 +789,7 @@ test "a day that can't be read is named and left out, as a damaged one is" with 
 
     for query in ["history a", "hot-spots --above 30"] {
       expect run_command("db {query} --by day")
-        == CommandResult { exit_code: 3, stdout: day_rows(sound), stderr }
+        == CommandResult { exit_code: 3, stdout: table(sound.map(day_row)), stderr }
     }
 
     expect run_command("db rollup --today 2028-01-01") == CommandResult {
@@ -965,10 +916,6 @@ fn add_trial_season() {
   expect silo("add", trial_season) == "added 24 readings, 0 already stored\n"
 }
 
-fn rise_table(rows: [Str]) -> Text {
-  "sensor,date,mean,max,base_date,base_mean,rise\n" + rows.map(row => "{row}\n").join("")
-}
-
 test "warming reports the days whose mean has risen, in every tier" with scenarios {
   with_tool(() => {
     add_trial_season()
@@ -1010,7 +957,7 @@ test "warming writes and orders names as hot-spots does, at both ends of the cal
     }
 
     expect silo("warming --rise 0 --days 365 --from {first} --to {second}")
-      == rise_table([]) + names.map(name => "{name},{second},0.5,0.5,{first},-1,1.5\n").join("")
+      == rise_table(names.map(name => "{name},{second},0.5,0.5,{first},-1,1.5"))
   })
 }
 
@@ -1140,17 +1087,6 @@ test "with nothing to compare, warming still names the days that it left out" wi
       == CommandResult { exit_code: 3, stderr: not_compared(["a"]) + left_out + nothing_to_compare }
   })
 }
-
-// Every reading is above absolute zero, so these print the whole store.
-const totals = "hot-spots --above -273.15"
-const details = "hot-spots --above -273.15 --by reading"
-
-// With these, the first of `two_days` stays raw, is folded into hours, or is folded into a day.
-const rollups: List<Text> = [
-  "rollup --today 2027-01-02",
-  "rollup --today 2027-01-09",
-  "rollup --today 2027-04-02",
-]
 
 test "whatever fails, an add to one day happens once or not at all" with scenarios {
   with_tool(() => {

@@ -5,15 +5,11 @@ import sim
 import server/scenarios {
   CommandResult, read_file_bytes, run_command, set_disk_fault, start_command, wait_for, write_file,
 }
-import ./main as tool
-
-fn with_tool(scene: fn()) { scenarios.run(tool.main, autostart: false, () => scene()) }
+import ./helpers { silo, table, with_tool }
 
 fn add(store: Str, input: Str) {
   expect run_command("{store} add", input: input).exit_code == 0
 }
-
-const header = "sensor,span,start,count,sum,min,max,mean\n"
 
 test "an add doesn't write over a store that's switched in as it saves" with scenarios {
   with_tool(() => {
@@ -32,7 +28,7 @@ test "an add doesn't write over a store that's switched in as it saves" with sce
     set_disk_fault(:ok)
 
     expect run_command("B hot-spots --above 0")
-      == CommandResult { stdout: header + "b,day,2026-12-31T00:00:00Z,1,48,48,48,48\n" }
+      == CommandResult { stdout: table(["b,day,2026-12-31T00:00:00Z,1,48,48,48,48"]) }
     expect process.stdout() == "added 4 readings, 0 already stored\n"
     expect run_command("A history a").stdout.count(",reading,") == 5
   })
@@ -150,7 +146,7 @@ test "whenever its store is switched, a command works on one and leaves the othe
   })
 }
 
-const hot_day = "a,day,2026-03-02T00:00:00Z,1,48,48,48,48\n"
+const hot_day = "a,day,2026-03-02T00:00:00Z,1,48,48,48,48"
 
 test "a day's file that's a link within the store is read, but not saved" with scenarios {
   store = each("A", "db")
@@ -160,7 +156,7 @@ test "a day's file that's a link within the store is read, but not saved" with s
     file_details.make_symlink("archive", "A/shelf")
     target: Path = each("archive/hot", "/here/A/archive/hot", "archive/../shelf/hot")
     link_day("A", "A/archive/hot", target)
-    expect run_command("{store} hot-spots --above 30") == CommandResult { stdout: header + hot_day }
+    expect run_command("{store} hot-spots --above 30") == CommandResult { stdout: table([hot_day]) }
 
     for command in ["add", Command.rollup.arguments] {
       outcome = run_command("{store} {command}", input: "a,2026-03-02T09:00:00Z,1\n")
@@ -168,7 +164,7 @@ test "a day's file that's a link within the store is read, but not saved" with s
     }
 
     expect file_details.link_target("A/2026-03-02.day") == target.display().bytes
-    expect run_command("{store} hot-spots --above 30") == CommandResult { stdout: header + hot_day }
+    expect run_command("{store} hot-spots --above 30") == CommandResult { stdout: table([hot_day]) }
   })
 }
 
@@ -179,7 +175,7 @@ test "a day's link that's broken or leaves the store is unreadable" with scenari
       each("archive/gone", "archive", "2026-03-02.day", "../hot", "/here/B/2026-03-02.day")
     link_day("A", "hot", target)
     outcome = run_command("A hot-spots --above 15")
-    expect outcome.stdout == header + "a,day,2026-03-03T00:00:00Z,1,20,20,20,20\n"
+    expect outcome.stdout == table(["a,day,2026-03-03T00:00:00Z,1,20,20,20,20"])
     expect outcome.exit_code == 3 and outcome.stderr.contains("left out: \"A/2026-03-02.day\"")
 
     expect run_command("A add", input: "a,2026-03-02T09:00:00Z,1\n").exit_code == 3

@@ -4,7 +4,7 @@ import server/scenarios {
   CommandResult, power_loss, read_file_bytes, run_command, set_disk_fault, start_command,
   write_file,
 }
-import ./main as tool
+import ./helpers { header, no_readings, with_tool }
 
 // The values are few, so that readings often share a day, a time or a temperature.
 type Sensor = a | b
@@ -268,13 +268,6 @@ fn check_add_with_faults(edit model: Model, sent: [Reading], codes: [Degrees]) {
   expect outcome == CommandResult { stdout: "{expected.trim()}, {skipped.size} skipped\n", stderr }
 }
 
-const header = "sensor,span,start,count,sum,min,max,mean\n"
-
-const no_readings = CommandResult {
-  exit_code: 3,
-  stderr: "silo: \"db\" has no readings: there's no day's file in it\n",
-}
-
 // How a query or a rollup ends, if it has this to print.
 fn Model.outcome(self, stdout: Str) -> CommandResult {
   if @readings().is_empty() { no_readings } else { CommandResult { stdout } }
@@ -463,7 +456,7 @@ fn check_step(edit model: Model, step: Step) {
 // It starts with some readings, so that the first steps have something to work on.
 test "the tool agrees with a model that keeps every reading" (first: [Reading], steps: [Step])
     with scenarios {
-  scenarios.run(tool.main, autostart: false, () => {
+  with_tool(() => {
     var model = Model {}
     expect run_command("db add", input: "sensor,time,temperature\n")
       == CommandResult { stdout: "added 0 readings, 0 already stored\n" }
@@ -484,7 +477,7 @@ test "warming agrees with the model, whenever readings came and whichever day is
   damaged: DayOfMonth,
   queries: [Warming; 4],
 ) with scenarios {
-  scenarios.run(tool.main, autostart: false, () => {
+  with_tool(() => {
     var model = Model {}
     for reading in readings[..8] { check_add(edit model, [reading]) }
     for query in queries { check_warming(model, query) }
@@ -505,7 +498,7 @@ test "hot-spots agrees with the model for every period of a sparse store" (
   limit: Degrees,
 ) with scenarios {
   ends: List<DayOfMonth?> = [none, 2, 3, 4]
-  scenarios.run(tool.main, autostart: false, () => {
+  with_tool(() => {
     var model = Model {}
     for reading in readings { check_add(edit model, [reading]) }
     for from in ends {
