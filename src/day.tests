@@ -1,5 +1,3 @@
-import server/scenarios { CommandResult, move_clock, read_file_bytes, run_command, write_file }
-import ./main as tool
 import ./summary { Summary }
 
 const new_year = time.Date { year: 2027, month: 1, day: 1 }
@@ -31,29 +29,17 @@ test "a day has the same totals in every tier, in order of name" {
 }
 
 // Its first sensor is sound, and its last is in the wrong tier.
-fn partly_damaged_day() -> Day {
+pub fn partly_damaged_day() -> Day {
   var day = sample_day(:reading)
   day.by_sensor["b"] = sample_day(:hour).by_sensor["b"]
   day
 }
 
+// It says that it's folded into hours, but each of its series is raw.
+pub fn mislabeled_day() -> Day { Day { ..sample_day(:reading), tier: :hour } }
+
 test "a day with one damaged series has no totals" {
   expect partly_damaged_day().totals() fails Damaged { .. }
-}
-
-test "warming uses none of a day that's partly damaged" with scenarios {
-  scenarios.run(tool.main, autostart: false, () => {
-    input = "a,2026-12-31T00:00:00Z,-10\na,2027-01-02T00:00:00Z,40\n"
-    expect run_command("db add", input: input).exit_code == 0
-    write_file("db/2027-01-01.day", partly_damaged_day().encode())
-
-    // Sensor a's part of that day would have been a row, 6 degrees above its base.
-    expect run_command("db warming --rise 2") == CommandResult {
-      exit_code: 3,
-      stdout: "sensor,date,mean,max,base_date,base_mean,rise\na,2027-01-02,40,40,2026-12-31,-10,50\n",
-      stderr: "silo: these files are damaged, and were left out: 2027-01-01.day\n",
-    }
-  })
 }
 
 test "a day reads back, but only under its own date" {
@@ -82,32 +68,4 @@ test "damage that the checksum misses doesn't cause a panic" (tier: Tier, at: u8
   for sensor in day.sensors() {
     _ = day.series_of(sensor) catch _ {}
   }
-}
-
-test "a day that has a good checksum but doesn't unpack is damaged to every command"
-    with scenarios {
-  file = Day { ..sample_day(:reading), tier: :hour }.encode()
-  scenarios.run(tool.main, autostart: false, () => {
-    move_clock(24h * 365)  // This takes it past the rollup's --today.
-    expect run_command("db add", input: "a,2027-01-02T00:00:00Z,40\n").exit_code == 0
-    write_file("db/2027-01-01.day", file)
-    stderr = "silo: these files are damaged, and were left out: 2027-01-01.day\n"
-    expect run_command("db rollup --today 2028-01-01") == CommandResult {
-      exit_code: 3,
-      stdout: "folded 0 days into hourly summaries and 1 into daily ones\n",
-      stderr,
-    }
-
-    stdout = "sensor,span,start,count,sum,min,max,mean\na,day,2027-01-02T00:00:00Z,1,40,40,40,40\n"
-    for query in ["history a", "hot-spots --above 30"] {
-      expect run_command("db {query}") == CommandResult { exit_code: 3, stdout, stderr }
-    }
-
-    expect run_command("db add", input: "a,2027-01-01T00:00:00Z,40\n") == CommandResult {
-      exit_code: 3,
-      stderr: "silo: nothing was added: 2027-01-01.day is damaged\n",
-    }
-
-    expect read_file_bytes("db/2027-01-01.day") == file
-  })
 }

@@ -1,14 +1,13 @@
 // These tests run the real main on a simulated machine.
-import file_details
 import time
 import zone
 import server/scenarios {
-  CommandResult, check_all_or_nothing, check_concurrent, main_host, power_loss, read_file,
-  read_file_bytes, remove_file, run_command, set_disk_fault, write_file,
+  CommandResult, check_all_or_nothing, check_concurrent, power_loss, read_file_bytes, run_command,
+  write_file,
 }
 import ./tests/helpers {
   add_four_days, details, expect_same_files, four_days, has_made_folder, header, input_header,
-  no_readings, rise_table, rollups, set_clock, silo, table, totals, two_days, with_tool,
+  no_readings, rollups, set_clock, silo, table, totals, two_days, with_tool,
 }
 
 test "add acknowledges new readings and repeats" with scenarios {
@@ -404,19 +403,6 @@ test "a zone that isn't known is a wrong command line, and makes nothing" with s
   })
 }
 
-test "add doesn't write over a damaged day" with scenarios {
-  with_tool(() => {
-    _ = silo("add in")
-    write_file("db/2027-01-02.day", "junk")
-    expect run_command("db add in") == CommandResult {
-      exit_code: 3,
-      stderr: "silo: nothing was added: 2027-01-02.day is damaged\n",
-    }
-
-    expect read_file("db/2027-01-02.day") == "junk"
-  })
-}
-
 test "a wrong command line or a missing input is reported" with scenarios {
   with_tool(() => {
     expect run_command("db").exit_code == 2
@@ -524,17 +510,6 @@ test "a stopped logger doesn't look like cool grain" with scenarios {
     }
 
     expect silo("hot-spots --above 30 --from 2026-03-02 --to 2026-03-05") == header
-  })
-}
-
-test "a period whose only day is damaged or unreadable has that day named" with scenarios {
-  file = each("2027-02-01.day", "2027-02-01.day/inside")
-  with_tool(() => {
-    _ = silo("add in")
-    write_file("db/{file}", "junk")
-    outcome = run_command("db hot-spots --above 5 --from 2027-02-01")
-    expect outcome.exit_code == 3 and outcome.stdout == header
-    expect outcome.stderr.contains("2027-02-01.day") and not outcome.stderr.contains("no readings")
   })
 }
 
@@ -709,382 +684,6 @@ test "a hot spot can be narrowed down as far as its tier allows" with scenarios 
     _ = silo("rollup --today 2027-02-01")
     expect silo("hot-spots --above 30 --by reading")
       == table(["a,hour,2027-01-01T08:00:00Z,2,55.5,20,35.5,27.75"])
-  })
-}
-
-test "a rollup or a query names a damaged day, and does the others" with scenarios {
-  with_tool(() => {
-    _ = silo("add in")
-    write_file("db/2027-01-01.day", "junk")
-    stderr = "silo: these files are damaged, and were left out: 2027-01-01.day\n"
-    expect run_command("db rollup --today 2028-01-01") == CommandResult {
-      exit_code: 3,
-      stdout: "folded 0 days into hourly summaries and 1 into daily ones\n",
-      stderr,
-    }
-
-    expect read_file("db/2027-01-01.day") == "junk"
-
-    stdout = table(["a,day,2027-01-02T00:00:00Z,1,-1.25,-1.25,-1.25,-1.25"])
-    query = each("history a", "hot-spots --above -5")
-    expect run_command("db {query}") == CommandResult { exit_code: 3, stdout, stderr }
-    expect silo("{query} --from 2027-01-02") == stdout
-  })
-}
-
-// The row for one of the days that `add_four_days` adds.
-fn day_row(date: Text) -> Text { "a,day,{date}T00:00:00Z,1,40,40,40,40" }
-
-test "however many days are damaged, each is named and the others are done" with scenarios {
-  var damaged = List<Text>(), sound = List<Text>()
-  for date in four_days {
-    if each(false, true) { damaged.push(date) } else { sound.push(date) }
-  }
-
-  if damaged.is_empty() { return }
-  with_tool(() => {
-    add_four_days()
-    for date in damaged { write_file("db/{date}.day", "junk") }
-    names = damaged.map(date => "{date}.day").join(", ")
-    stderr = "silo: these files are damaged, and were left out: {names}\n"
-    expect run_command("db rollup --today 2028-01-01") == CommandResult {
-      exit_code: 3,
-      stdout: "folded 0 days into hourly summaries and {sound.size} into daily ones\n",
-      stderr,
-    }
-
-    expect damaged.all(date => read_file("db/{date}.day") == "junk")
-    for query in ["history a", "hot-spots --above 30"] {
-      expect run_command("db {query}")
-        == CommandResult { exit_code: 3, stdout: table(sound.map(day_row)), stderr }
-    }
-  })
-}
-
-fn replace_with_folder(path: Str) {
-  remove_file(path)
-  write_file("{path}/inside", "")
-}
-
-fn deny(paths: [Text]) {
-  main_host().edit_disk(disk => { disk.denied = paths })
-}
-
-test "a day that can't be read is named and left out, as a damaged one is" with scenarios {
-  has_damage = each(false, true)
-  with_tool(() => {
-    add_four_days()
-    replace_with_folder("db/2027-01-01.day")
-    deny(["db/2027-01-03.day"])
-    var sound: List<Text> = ["2027-01-02", "2027-01-04"]
-    var stderr = """
-      silo: this file can't be read, and was left out: "db/2027-01-01.day": it's a folder
-      silo: this file can't be read, and was left out: "db/2027-01-03.day": access is denied
-
-      """
-    if has_damage {
-      write_file("db/{sound.remove(0)}.day", "junk")
-      stderr.add("silo: these files are damaged, and were left out: 2027-01-02.day\n")
-    }
-
-    for query in ["history a", "hot-spots --above 30"] {
-      expect run_command("db {query} --by day")
-        == CommandResult { exit_code: 3, stdout: table(sound.map(day_row)), stderr }
-    }
-
-    expect run_command("db rollup --today 2028-01-01") == CommandResult {
-      exit_code: 3,
-      stdout: "folded 0 days into hourly summaries and {sound.size} into daily ones\n",
-      stderr,
-    }
-
-    deny([])
-    expect silo("history a --from 2027-01-03") == table([
-      "a,reading,2027-01-03T08:00:00Z,1,40,40,40,40",
-      "a,day,2027-01-04T00:00:00Z,1,40,40,40,40",
-    ])
-  })
-}
-
-test "add doesn't take a day that can't be read for an empty one" with scenarios {
-  with_tool(() => {
-    add_four_days()
-    before = silo(details)
-    deny(["db/2027-01-02.day"])
-    expect run_command("db add in")
-      == CommandResult { exit_code: 3, stderr: "silo: \"db/2027-01-02.day\": access is denied\n" }
-    deny([])
-    expect silo(details) == before
-  })
-}
-
-fn make_read_only(path: Path) { file_details.chmod(path, 0o444) }
-
-test "a read-only day doesn't keep a rollup from later days, or hide a damaged one" with scenarios {
-  with_tool(() => {
-    add_four_days()
-    write_file("db/2027-01-01.day", "junk")
-    make_read_only("db/2027-01-02.day")
-    expect run_command("db rollup --today 2028-01-01") == CommandResult {
-      exit_code: 3,
-      stdout: "folded 0 days into hourly summaries and 2 into daily ones\n",
-      stderr: """
-        silo: this file can't be saved: "db/2027-01-02.day": access is denied
-        silo: these files are damaged, and were left out: 2027-01-01.day
-
-        """,
-    }
-  })
-}
-
-type Trouble = untroubled | damaged | unreadable | read_only
-
-test "a rollup folds each day that it can, and names each other" (troubles: [Trouble; 4])
-    with scenarios {
-  with_tool(() => {
-    add_four_days()
-    for i, date in four_days {
-      match troubles[i] {
-        :untroubled => {}
-        :damaged => write_file("db/{date}.day", "junk")
-        :unreadable => replace_with_folder("db/{date}.day")
-        :read_only => make_read_only("db/{date}.day")
-      }
-    }
-
-    outcome = run_command("db rollup --today 2028-01-01")
-    folded = troubles.count(trouble => trouble == :untroubled)
-    expect outcome.stdout == "folded 0 days into hourly summaries and {folded} into daily ones\n"
-    expect outcome.exit_code == if folded == 4 { 0 } else { 3 }
-
-    history = run_command("db history a").stdout
-    for i, date in four_days {
-      expect outcome.stderr.contains(date) == (troubles[i] != :untroubled)
-      expect history.contains("a,day,{date}T00:00:00Z,1,40,") == (troubles[i] == :untroubled)
-      expect history.contains("a,reading,{date}T08:00:00Z,1,40,") == (troubles[i] == :read_only)
-    }
-  })
-}
-
-test "a rollup on a full disk names each day, and changes none" with scenarios {
-  with_tool(() => {
-    add_four_days()
-    before = silo(details)
-    set_disk_fault(:full)
-    expect run_command("db rollup --today 2028-01-01") == CommandResult {
-      exit_code: 3,
-      stdout: "folded 0 days into hourly summaries and 0 into daily ones\n",
-      stderr: four_days
-        .map(date => "silo: this file can't be saved: \"db/{date}.day\": the disk is full\n")
-        .join(""),
-    }
-
-    set_disk_fault(:ok)
-    expect silo(details) == before
-  })
-}
-
-const trial_season = """
-  bin1/3m,2026-03-01T03:00:00Z,10
-  bin1/3m,2026-03-01T15:00:00Z,12
-  bin1/3m,2026-03-02T03:00:00Z,11
-  bin1/3m,2026-03-02T15:00:00Z,11
-  bin1/3m,2026-03-03T03:00:00Z,13
-  bin1/3m,2026-03-03T15:00:00Z,13
-  bin1/3m,2026-03-04T03:00:00Z,13
-  bin1/3m,2026-03-04T15:00:00Z,14
-  bin1/3m,2026-03-04T21:00:00Z,14
-  bin1/3m,2026-03-09T03:00:00Z,15
-  bin1/3m,2026-03-09T15:00:00Z,15
-  bin1/3m,2026-03-10T03:00:00Z,15.5
-  bin1/3m,2026-03-10T15:00:00Z,15.5
-  bin1/top,2026-03-02T03:00:00Z,0
-  bin1/top,2026-03-02T15:00:00Z,18
-  bin1/top,2026-03-03T03:00:00Z,1
-  bin1/top,2026-03-04T03:00:00Z,0.5
-  bin1/top,2026-03-04T15:00:00Z,18.5
-  bin2/3m,2026-03-01T03:00:00Z,-5
-  bin2/3m,2026-03-01T15:00:00Z,-4
-  bin2/3m,2026-03-04T03:00:00Z,-2
-  bin2/3m,2026-03-04T15:00:00Z,-2
-  bin2/3m,2026-03-12T03:00:00Z,30
-  bin2/3m,2026-03-12T15:00:00Z,30
-
-  """
-
-fn add_trial_season() {
-  expect silo("add", trial_season) == "added 24 readings, 0 already stored\n"
-}
-
-test "warming reports the days whose mean has risen, in every tier" with scenarios {
-  with_tool(() => {
-    add_trial_season()
-    rows = rise_table([
-      "bin1/3m,2026-03-04,13.6667,14,2026-03-02,11,2.6667",
-      "bin1/top,2026-03-04,9.5,18.5,2026-03-03,1,8.5",
-      "bin2/3m,2026-03-04,-2,-2,2026-03-01,-4.5,2.5",
-      "bin1/3m,2026-03-09,15,15,2026-03-02,11,4",
-      "bin1/3m,2026-03-10,15.5,15.5,2026-03-03,13,2.5",
-    ])
-    expect silo("warming --rise 2") == rows
-    expect silo("rollup --today 2026-03-13 --raw-days 3 --hourly-days 9")
-      == "folded 2 days into hourly summaries and 3 into daily ones\n"
-    expect silo("warming --rise 2") == rows
-    expect silo("warming --rise 8.5") == rise_table([])
-  })
-}
-
-test "warming's base may be before --from, but may not be half finished" with scenarios {
-  with_tool(() => {
-    add_trial_season()
-    _ = silo("rollup --today 2026-03-13 --raw-days 3 --hourly-days 9")
-    expect silo("warming --rise 2 --min-readings 2 --from 2026-03-04 --to 2026-03-09")
-      == rise_table([
-        "bin1/3m,2026-03-04,13.6667,14,2026-03-02,11,2.6667",
-        "bin2/3m,2026-03-04,-2,-2,2026-03-01,-4.5,2.5",
-        "bin1/3m,2026-03-09,15,15,2026-03-02,11,4",
-      ])
-  })
-}
-
-test "warming writes and orders names as hot-spots does, at both ends of the calendar"
-    with scenarios {
-  (first, second) = each(("0000-01-01", "0000-01-02"), ("9999-12-30", "9999-12-31"))
-  names: List<Text> = ["B", "a10", "a9", `"ü, ""2"""`]
-  with_tool(() => {
-    for name in names.reversed() {
-      _ = silo("add", "{name},{second}T00:00:00Z,0.5\n{name},{first}T23:59:59Z,-1\n")
-    }
-
-    expect silo("warming --rise 0 --days 365 --from {first} --to {second}")
-      == rise_table(names.map(name => "{name},{second},0.5,0.5,{first},-1,1.5"))
-  })
-}
-
-test "warming refuses a wrong command line, and names the option" with scenarios {
-  with_tool(() => {
-    add_trial_season()
-    for (options, wrong) in [
-      ("", "--rise"),
-      ("--rise -0.0001", "--rise"),
-      ("--rise 10000", "--rise"),
-      ("--rise 2.00001", "--rise"),
-      ("--rise warm", "--rise"),
-      ("--rise 2 --days 0", "--days"),
-      ("--rise 2 --days 366", "--days"),
-      ("--rise 2 --days 1.5", "--days"),
-      ("--rise 2 --min-readings 0", "--min-readings"),
-      ("--rise 2 --min-readings 1.5", "--min-readings"),
-      ("--rise 2 --from 2026-03-05 --to 2026-03-04", "--from"),
-    ] {
-      outcome = run_command("db warming {options}")
-      expect outcome.exit_code == 2 and outcome.stdout == "" and outcome.stderr.contains(wrong)
-    }
-
-    expect silo("warming --rise 9999.9999 --days 365 --min-readings 1") == rise_table([])
-  })
-}
-
-test "warming names a bad day in its range, and still compares the others" with scenarios {
-  is_damaged = each(false, true)
-  with_tool(() => {
-    add_trial_season()
-    _ = silo("add", "bin1/3m,2026-03-02T05:00:00Z,8\n")
-    if is_damaged {
-      write_file("db/2026-02-24.day", "junk\n")
-    } else {
-      write_file("db/2026-02-24.day/inside", "")
-    }
-
-    outcome = run_command("db warming --rise 2 --from 2026-03-03 --to 2026-03-03")
-    expect outcome.exit_code == 3 and outcome.stderr.count("2026-02-24.day") == 1
-    expect outcome.stdout == rise_table(["bin1/3m,2026-03-03,13,13,2026-03-02,10,3"])
-
-    // It's a day too early for this range, and the other is a day too late.
-    write_file("db/2026-03-05.day", "junk\n")
-    expect silo("warming --rise 8 --from 2026-03-04 --to 2026-03-04")
-      == rise_table(["bin1/top,2026-03-04,9.5,18.5,2026-03-03,1,8.5"])
-  })
-}
-
-fn not_compared(sensors: [Str]) -> Text {
-  reason = "none of its chosen days is usable and has a base"
-  sensors.map(sensor => "silo: {sensor} was not compared: {reason}\n").join("")
-}
-
-const nothing_to_compare =
-  "silo: nothing to compare: no sensor has a chosen day that's usable and has a base\n"
-
-test "warming names a sensor that wasn't compared, and still succeeds" with scenarios {
-  with_tool(() => {
-    add_trial_season()
-    _ = silo("rollup --today 2026-03-13 --raw-days 3 --hourly-days 9")
-    expect silo("add", "bin1/3m,2026-03-02T05:00:00Z,8\n") == "added 1 reading, 0 already stored\n"
-    expect run_command("db warming --rise 0 --days 1") == CommandResult {
-      stdout: rise_table([
-        "bin1/3m,2026-03-03,13,13,2026-03-02,10,3",
-        "bin1/3m,2026-03-04,13.6667,14,2026-03-03,13,0.6667",
-        "bin1/top,2026-03-04,9.5,18.5,2026-03-03,1,8.5",
-        "bin1/3m,2026-03-10,15.5,15.5,2026-03-09,15,0.5",
-      ]),
-      stderr: not_compared(["bin2/3m"]),
-    }
-  })
-}
-
-test "a sensor that's new, has stopped or has too few readings is named, in order" with scenarios {
-  days = [
-    ("gone", 1, 2),
-    ("stopped", 2, 2),
-    ("stopped", 3, 2),
-    ("sparse", 3, 1),
-    ("sparse", 4, 1),
-    ("steady", 3, 2),
-    ("steady", 4, 2),
-    ("new", 4, 2),
-    ("later", 5, 2),
-  ]
-  with_tool(() => {
-    for (sensor, day, count) in days {
-      lines = List.filled_by(count, hour => "{sensor},2027-01-0{day}T0{hour}:00:00Z,20\n")
-      _ = silo("add", lines.join(""))
-    }
-
-    expect run_command(
-      "db warming --rise 2 --days 2 --min-readings 2 --from 2027-01-04 --to 2027-01-04"
-    )
-      == CommandResult {
-        stdout: rise_table([]),
-        stderr: not_compared(["new", "sparse", "stopped"]),
-      }
-  })
-}
-
-test "with nothing to compare, warming prints no table and fails" with scenarios {
-  with_tool(() => {
-    add_trial_season()
-    stderr = not_compared(["bin1/3m", "bin1/top", "bin2/3m"]) + nothing_to_compare
-    expect run_command("db warming --rise 2 --from 2026-03-11")
-      == CommandResult { exit_code: 3, stderr }
-    expect run_command("db warming --rise 2 --min-readings 4")
-      == CommandResult { exit_code: 3, stderr }
-    expect run_command("db warming --rise 2 --from 2026-03-20")
-      == CommandResult { exit_code: 3, stderr: nothing_to_compare }
-  })
-}
-
-test "with nothing to compare, warming still names the days that it left out" with scenarios {
-  with_tool(() => {
-    add_four_days()
-    for date in four_days[..2] { write_file("db/{date}.day", "junk") }
-    deny(["db/2027-01-03.day"])
-    left_out = """
-      silo: this file can't be read, and was left out: "db/2027-01-03.day": access is denied
-      silo: these files are damaged, and were left out: 2027-01-01.day, 2027-01-02.day
-
-      """
-    expect run_command("db warming --rise 2")
-      == CommandResult { exit_code: 3, stderr: not_compared(["a"]) + left_out + nothing_to_compare }
   })
 }
 
