@@ -8,6 +8,7 @@ import zone { Zone }
 import ./batch
 import ./buckets { Tier }
 import ./day
+import ./period { Period, all_days }
 import ./report
 import ./retention { Days, Retention }
 import ./rises { Rule, SensorDay, Trends }
@@ -17,6 +18,7 @@ import ./summary { Temperature }
 
 // Keeps grain silo temperatures in the folder STORE, and folds the older ones into summaries.
 data Options { store: cli.File, command: Command }
+  where command.has_dates_in_order(), "--from is after --to"
 
 type Command =
   // store CSV rows of sensor,time,temperature from FILE or standard input
@@ -40,39 +42,42 @@ data Rollup {
 } where raw_days <= hourly_days, "--raw-days is more than --hourly-days"
 
 data History {
-  from: time.Date?,     // the first day
-  to: time.Date?,       // the last day
+  period: Period,
   by: Tier = :reading,  // the finest detail to show
-} where is_in_order(from, to), "--from is after --to"
+}
 
 data HotSpots {
   above: Temperature,  // in degrees Celsius
-  from: time.Date?,    // the first day
-  to: time.Date?,      // the last day
-  by: Tier = :day,     // the finest detail to show
-} where is_in_order(from, to), "--from is after --to"
+  period: Period,
+  by: Tier = :day,  // the finest detail to show
+}
 
+// It can't hold a Period as the others do, because `--help` words its two dates differently.
 data Warming {
   rise: rises.Limit,                    // report a mean that has risen by more than this
   days: rises.Window = 7,               // how many days before each one to compare it with
   min_readings: rises.MinReadings = 1,  // leave out a sensor's day if it has fewer readings
   from: time.Date?,                     // the first day to compare
   to: time.Date?,                       // the last day to compare
-} where is_in_order(from, to), "--from is after --to"
+}
 
-fn is_in_order(from: time.Date?, to: time.Date?) -> Bool {
-  if from is some(first) and to is some(last) { first <= last } else { true }
+fn Warming.period(self) -> Period { Period { from: @from, to: @to } }
+
+// A `where` on Period would be reported ahead of a mistake in a later option, such as `--by`.
+fn Command.has_dates_in_order(self) -> Bool {
+  match self {
+    :add(..) | :rollup(_) => true
+    :history(_, query) => query.period.is_in_order()
+    :hot_spots(query) => query.period.is_in_order()
+    :warming(query) => query.period().is_in_order()
+  }
 }
 
 Options is cli.Cli { store as "STORE", command as "COMMAND" }
 Add is cli.Cli { faults as "--fault CODE", zone as "--zone NAME" }
 Rollup is cli.Cli { today as "--today DATE" }
-
-HotSpots is cli.Cli {
-  above as "--above DEGREES", from as "--from DATE", to as "--to DATE", by as "--by"
-}
-
-History is cli.Cli { from as "--from DATE", to as "--to DATE", by as "--by" }
+History is cli.Cli { by as "--by" }
+HotSpots is cli.Cli { above as "--above DEGREES", by as "--by" }
 
 Warming is cli.Cli {
   rise as "--rise DEGREES", from as "--from DATE", to as "--to DATE"
@@ -161,7 +166,9 @@ fn rollup(folder: Path, settings: Rollup) {
 
 fn history(folder: Path, sensor: Str, query: History) {
   var table = report.Table.new()
-  left_out = store.each_day(folder, store.Period { from: query.from, to: query.to }, stored => {
+
+  // A history with no rows is a true answer, and isn't an all-clear.
+  left_out = store.each_day(folder, query.period, if_empty: :allow, stored => {
     shown = stored.buckets_of(sensor).folded(query.by)
     for bucket in shown.in_order() { table.add(sensor, stored.date, shown.tier, bucket) }
   })
@@ -171,8 +178,9 @@ fn history(folder: Path, sensor: Str, query: History) {
 
 fn hot_spots(folder: Path, query: HotSpots) {
   var table = report.Table.new()
-  period = store.Period { from: query.from, to: query.to }
-  left_out = store.each_day(folder, period, needs_a_day: true, stored => {
+
+  // A table with no rows is an all-clear, which a stopped logger mustn't get.
+  left_out = store.each_day(folder, query.period, if_empty: :refuse, stored => {
     for sensor in stored.sensors() {
       shown = stored.buckets_of(sensor).folded(query.by)
       for bucket in shown.hot_spots(query.above) {
@@ -194,10 +202,12 @@ fn warming(folder: Path, query: Warming) {
   claim before io.write_stdout(_) { last Trends.has_compared_a_day(_) returned true }
   claim if succeeds { last Trends.has_compared_a_day(_) returned true }
 
-  chosen = store.Period { from: query.from, to: query.to }
+  chosen = query.period()
   rule = Rule { rise: query.rise, days: query.days, min_readings: query.min_readings, chosen }
   var trends = Trends.new(rule), table = report.RiseTable.new()
-  left_out = store.each_day(folder, rule.range(), stored => {
+
+  // A range with no days has nothing to compare, and fails below for that reason.
+  left_out = store.each_day(folder, rule.range(), if_empty: :allow, stored => {
     for sensor, totals in stored.totals() {
       rise = trends.add(sensor, SensorDay { date: stored.date, totals }) else continue
       table.add(sensor, rise)
@@ -235,21 +245,19 @@ fn run(options: Options) {
 
   // A query or a rollup only prints its answer, or succeeds, if it has found a day in the folder.
   claim before io.write_stdout(_) {
-    options.command is :add(..) or store.has_found_a_day(none, none)
+    options.command is :add(..) or store.has_found_a_day(all_days)
   }
 
   claim if succeeds {
-    options.command is :add(..) or store.has_found_a_day(none, none)
+    options.command is :add(..) or store.has_found_a_day(all_days)
   }
 
   // `hot-spots` never gives an all-clear, or any table, for a period with no readings.
   claim before io.write_stdout(_) {
-    if options.command is :hot_spots(query) { store.has_found_a_day(query.from, query.to) }
+    if options.command is :hot_spots(query) { store.has_found_a_day(query.period) }
   }
 
-  claim if succeeds and options.command is :hot_spots(query) {
-    store.has_found_a_day(query.from, query.to)
-  }
+  claim if succeeds and options.command is :hot_spots(query) { store.has_found_a_day(query.period) }
 
   folder = options.store.path()
   match options.command {

@@ -1,6 +1,6 @@
 // Finds the days on which a sensor's mean has risen, by comparing it with the days before.
 import time
-import ./store { Period }
+import ./period { Period }
 import ./summary { Degrees, Summary }
 
 pub type Limit = Degrees where 0 <= it <= 9999.9999

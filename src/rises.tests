@@ -1,8 +1,9 @@
+import ./period { all_days }
 import ./summary { Temperature }
 
 fn date(text: Str) -> time.Date { time.Date.parse(text) else panic("it's a date") }
 
-const weekly = Rule { rise: 2, days: 7, min_readings: 1, chosen: Period { from: none, to: none } }
+const weekly = Rule { rise: 2, days: 7, min_readings: 1, chosen: all_days }
 
 fn sensor_day(on: Str, readings: [Temperature]) -> SensorDay {
   var totals = Summary.of_one(readings[0])

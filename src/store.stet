@@ -6,6 +6,7 @@ import io
 import time
 import ./batch { Batch }
 import ./day { Day }
+import ./period { Period }
 import ./retention { Retention }
 import ./store_folder { StoreFolder, Switched }
 
@@ -123,24 +124,22 @@ pub fn roll_up(path: Path, keep: Retention, today: time.Date) -> Folded {
   folded
 }
 
-// Both ends are included, and one that's none is open.
-pub data Period { from: time.Date?, to: time.Date? }
-
-pub fn Period.has(self, date: time.Date) -> Bool { (@from else date) <= date <= (@to else date) }
-
 // The store has days, but none in the period, so its logger may have stopped.
 pub data NoDaysInPeriod {}
+
+// What a query does with such a period. It refuses one if its answer would pass for an all-clear.
+pub type EmptyPeriod = allow | refuse
 
 // Visits the stored days of a period in order, one in memory at a time.
 pub fn each_day(
   path: Path,
   period: Period,
-  needs_a_day: Bool = false,
+  if_empty: EmptyPeriod,
   visit: fn(Day) fails day.Damaged,
 ) -> LeftOut {
   folder = StoreFolder.open_to_read(path)
   dates = stored_dates(folder).filter(date => period.has(date))
-  if needs_a_day and dates.is_empty() { fail NoDaysInPeriod {} }
+  if dates.is_empty() and if_empty == :refuse { fail NoDaysInPeriod {} }
 
   var left_out = LeftOut {}
   for date in dates {
@@ -161,13 +160,14 @@ fn stored_dates(folder: StoreFolder) -> List<time.Date> {
   dates
 }
 
-// Whether the folder has been listed, and had the file of some day between these, if they're given.
-pub spec fn has_found_a_day(from: time.Date?, to: time.Date?) -> Bool {
+// Whether the folder has been listed, and had the file of some day in the period. It spells out
+// the dates, so that a slip in `Period.has` can't change the claims too.
+pub spec fn has_found_a_day(period: Period) -> Bool {
   any io.Folder.list_names(_, below) returned names {
     below == "" and any name in names {
       date_of(name) is some(date)
-        and (if from is some(first) { first <= date })
-        and if to is some(last) { date <= last }
+        and (if period.from is some(first) { first <= date })
+        and if period.to is some(last) { date <= last }
     }
   }
 }

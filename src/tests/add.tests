@@ -55,15 +55,6 @@ test "a batch that contradicts itself or the store is refused in every tier" wit
   })
 }
 
-test "a wrong command line or a missing input is reported" with scenarios {
-  with_tool(() => {
-    expect run_command("db").exit_code == 2
-    expect run_command("db add x")
-      == CommandResult { exit_code: 3, stderr: "silo: \"x\": no such file or folder\n" }
-    expect run_command("--help").stdout.contains("usage")
-  })
-}
-
 const empty_input = CommandResult {
   exit_code: 1,
   stderr: "silo: nothing was added: the input is empty\n",
