@@ -3,85 +3,15 @@ import cli
 import io
 import system
 import time
-import tzdata
-import zone { Zone }
 import ./batch
-import ./buckets { Tier }
+import ./command_line { Add, History, HotSpots, Options, Rollup, Warming, program }
 import ./day
-import ./period { Period, all_days }
+import ./period { all_days }
 import ./report
-import ./retention { Days, Retention }
+import ./retention { Retention }
 import ./rises { Rule, SensorDay, Trends }
 import ./store
 import ./store_folder
-import ./summary { Temperature }
-
-// Keeps grain silo temperatures in the folder STORE, and folds the older ones into summaries.
-data Options { store: cli.File, command: Command }
-  where command.has_dates_in_order(), "--from is after --to"
-
-type Command =
-  // store CSV rows of sensor,time,temperature from FILE or standard input
-  | add(file: cli.FileOrDash?, Add)
-  | rollup(Rollup)                  // fold older readings into hours, and older hours into days
-  | history(sensor: Text, History)  // print a sensor's readings and summaries, oldest first
-  | hot_spots(HotSpots)             // print each day on which a sensor ran above a temperature
-  | warming(Warming)                // print each day on which a sensor's mean had risen
-
-data Add {
-  faults: List<cli.AnyText>,  // skip each line that has this text for its temperature
-  zone: Text?,                // where a time with no zone was taken, such as America/Chicago
-}
-  where not faults.any(code => code.text().has(',')),
-    "a fault code can't have a comma, so repeat --fault for each code"
-
-data Rollup {
-  raw_days: Days = 7,      // how many days before today keep their readings
-  hourly_days: Days = 90,  // how many days before today keep their hours
-  today: time.Date?,       // the day to count back from, no later than the clock's
-} where raw_days <= hourly_days, "--raw-days is more than --hourly-days"
-
-data History {
-  period: Period,
-  by: Tier = :reading,  // the finest detail to show
-}
-
-data HotSpots {
-  above: Temperature,  // in degrees Celsius
-  period: Period,
-  by: Tier = :day,  // the finest detail to show
-}
-
-// It can't hold a Period as the others do, because `--help` words its two dates differently.
-data Warming {
-  rise: rises.Limit,                    // report a mean that has risen by more than this
-  days: rises.Window = 7,               // how many days before each one to compare it with
-  min_readings: rises.MinReadings = 1,  // leave out a sensor's day if it has fewer readings
-  from: time.Date?,                     // the first day to compare
-  to: time.Date?,                       // the last day to compare
-}
-
-fn Warming.period(self) -> Period { Period { from: @from, to: @to } }
-
-// A `where` on Period would be reported ahead of a mistake in a later option, such as `--by`.
-fn Command.has_dates_in_order(self) -> Bool {
-  match self {
-    :add(..) | :rollup(_) => true
-    :history(_, query) => query.period.is_in_order()
-    :hot_spots(query) => query.period.is_in_order()
-    :warming(query) => query.period().is_in_order()
-  }
-}
-
-Options is cli.Cli { store as "STORE", command as "COMMAND" }
-Add is cli.Cli { faults as "--fault CODE", zone as "--zone NAME" }
-Rollup is cli.Cli { today as "--today DATE" }
-History is cli.Cli { by as "--by" }
-HotSpots is cli.Cli { above as "--above DEGREES", by as "--by" }
-
-Warming is cli.Cli {
-  rise as "--rise DEGREES", from as "--from DATE", to as "--to DATE"
-}
 
 // No command removes a file or changes one in place, and every save is synced.
 claim never uses files except [
@@ -130,7 +60,7 @@ fn add(folder: Path, file: Path?, settings: Add) {
   claim before io.write_stdout(_) { batch.has_accepted_a_row() }
   claim before store.add(_, _) { batch.has_accepted_a_row() }
 
-  place: Zone? = if settings.zone is some(name) { zone_named(name) } else { none }
+  place = settings.place()
   faults = settings.faults.map(code => code.text())
   readings = batch.parse(io.reader_or_stdin(file).read_all(), faults, place)
   added = store.add(folder, readings)
@@ -144,21 +74,8 @@ fn add(folder: Path, file: Path?, settings: Add) {
   io.write_stdout(report.acknowledgment(added, readings.size, skipped))
 }
 
-// The rules are built in, so that a time is read as the same instant on every machine.
-fn zone_named(name: Str) -> Zone {
-  tzdata.load(name) else fail cli.invalid(
-    "silo",
-    "--zone has to be a time zone's IANA name, such as America/Chicago",
-  )
-}
-
 fn rollup(folder: Path, settings: Rollup) {
-  clock_date = time.date(Clock.now())
-  today = settings.today else clock_date
-  if today > clock_date {
-    fail cli.invalid("silo", "--today is after the clock's date, which is {clock_date} in UTC")
-  }
-
+  today = settings.checked_today(time.date(Clock.now()))
   keep = Retention { raw_days: settings.raw_days, hourly_days: settings.hourly_days }
   folded = store.roll_up(folder, keep, today)
   print_outcome(report.rollup(folded), folded.left_out)
@@ -299,7 +216,7 @@ fn complain_of_left_out(days: store.LeftOut) -> u8 {
 }
 
 fn main() -> u8 {
-  options = cli.read<Options>("silo") catch e { return cli.report(e) }
+  options = cli.read<Options>(program) catch e { return cli.report(e) }
   run(options) catch failure {
     return match failure {
       cli.Error(error) => cli.report(error)
