@@ -82,26 +82,28 @@ fn rollup(folder: Path, settings: Rollup) {
 }
 
 fn history(folder: Path, sensor: Str, query: History) {
-  var table = report.Table.new()
+  var table = report.bucket_table()
 
   // A history with no rows is a true answer, and isn't an all-clear.
   left_out = store.each_day(folder, query.period, if_empty: :allow, stored => {
     shown = stored.buckets_of(sensor).folded(query.by)
-    for bucket in shown.in_order() { table.add(sensor, stored.date, shown.tier, bucket) }
+    for bucket in shown.in_order() {
+      table.write_row(report.bucket_row(sensor, stored.date, shown.tier, bucket))
+    }
   })
 
   print_outcome(table.take_text(), left_out)
 }
 
 fn hot_spots(folder: Path, query: HotSpots) {
-  var table = report.Table.new()
+  var table = report.bucket_table()
 
   // A table with no rows is an all-clear, which a stopped logger mustn't get.
   left_out = store.each_day(folder, query.period, if_empty: :refuse, stored => {
     for sensor in stored.sensors() {
       shown = stored.buckets_of(sensor).folded(query.by)
       for bucket in shown.hot_spots(query.above) {
-        table.add(sensor, stored.date, shown.tier, bucket)
+        table.write_row(report.bucket_row(sensor, stored.date, shown.tier, bucket))
       }
     }
   })
@@ -121,13 +123,13 @@ fn warming(folder: Path, query: Warming) {
 
   chosen = query.period()
   rule = Rule { rise: query.rise, days: query.days, min_readings: query.min_readings, chosen }
-  var trends = Trends.new(rule), table = report.RiseTable.new()
+  var trends = Trends.new(rule), table = report.rise_table()
 
   // A range with no days has nothing to compare, and fails below for that reason.
   left_out = store.each_day(folder, rule.range(), if_empty: :allow, stored => {
     for sensor, totals in stored.totals() {
       rise = trends.add(sensor, SensorDay { date: stored.date, totals }) else continue
-      table.add(sensor, rise)
+      table.write_row(report.rise_row(sensor, rise))
     }
   })
 

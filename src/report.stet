@@ -6,16 +6,14 @@ import ./rises { Rise }
 import ./store
 import ./summary { Degrees }
 
-// CSV with a row for each bucket.
-pub type Table { rows: csv.Writer }
-
-pub fn Table.new() -> Table {
-  Table { rows: csv_with_header(["sensor", "span", "start", "count", "sum", "min", "max", "mean"]) }
+// The table of `history` and `hot-spots`, to be filled by `bucket_row`.
+pub fn bucket_table() -> csv.Writer {
+  csv_with_header(["sensor", "span", "start", "count", "sum", "min", "max", "mean"])
 }
 
-pub fn Table.add(edit self, sensor: Str, date: time.Date, tier: Tier, bucket: Bucket) {
+pub fn bucket_row(sensor: Str, date: time.Date, tier: Tier, bucket: Bucket) -> [Text; 8] {
   totals = bucket.summary
-  @rows.write_row([
+  [
     sensor,
     tier.name,
     timestamp(date, bucket.start),
@@ -24,22 +22,16 @@ pub fn Table.add(edit self, sensor: Str, date: time.Date, tier: Tier, bucket: Bu
     degrees(totals.min),
     degrees(totals.max),
     degrees(totals.mean()),
-  ])
+  ]
 }
 
-pub fn Table.take_text(edit self) -> Text { @rows.take_text() }
-
-// CSV with a row for each rise.
-pub type RiseTable { rows: csv.Writer }
-
-pub fn RiseTable.new() -> RiseTable {
-  RiseTable {
-    rows: csv_with_header(["sensor", "date", "mean", "max", "base_date", "base_mean", "rise"]),
-  }
+// The table of `warming`, to be filled by `rise_row`.
+pub fn rise_table() -> csv.Writer {
+  csv_with_header(["sensor", "date", "mean", "max", "base_date", "base_mean", "rise"])
 }
 
-pub fn RiseTable.add(edit self, sensor: Str, rise: Rise) {
-  @rows.write_row([
+pub fn rise_row(sensor: Str, rise: Rise) -> [Text; 7] {
+  [
     sensor,
     "{rise.day.date}",
     degrees(rise.day.totals.mean()),
@@ -47,10 +39,8 @@ pub fn RiseTable.add(edit self, sensor: Str, rise: Rise) {
     "{rise.base.date()}",
     degrees(rise.base.mean),
     degrees(rise.degrees()),
-  ])
+  ]
 }
-
-pub fn RiseTable.take_text(edit self) -> Text { @rows.take_text() }
 
 fn csv_with_header(columns: [Text]) -> csv.Writer {
   var rows = csv.Writer.for_programs(',', line_ending: :lf)
