@@ -45,9 +45,6 @@ claim never uses files except [
 claim never uses io.Folder.save except [store.save]
 claim never uses store.save except [store.add, store.roll_up]
 
-const exit_refused: u8 = 1
-const exit_failed: u8 = 3
-
 fn add(folder: Path, file: Path?, settings: Add) {
   // The acknowledgment is only printed once the store has taken the readings that were parsed.
   claim before io.write_stdout(_) {
@@ -67,7 +64,7 @@ fn add(folder: Path, file: Path?, settings: Add) {
 
   // These come first, so that a kill can't leave a batch acknowledged and its dead sensors unnamed.
   for sensor in readings.skipped.keys().sorted() {
-    io.print_error(report.skipped(sensor, readings.skipped[sensor]))
+    report.warn(report.skipped(sensor, readings.skipped[sensor]))
   }
 
   skipped: Int? = if faults.is_empty() { none } else { readings.skipped.values().sum() }
@@ -134,7 +131,7 @@ fn warming(folder: Path, query: Warming) {
   })
 
   // These come first, so that output which is cut short can't leave them unsaid.
-  for sensor in trends.not_compared() { io.print_error(report.not_compared(sensor)) }
+  for sensor in trends.not_compared() { report.warn(report.not_compared(sensor)) }
   if not trends.has_compared_a_day() { fail NothingToCompare { left_out } }
   print_outcome(table.take_text(), left_out)
 }
@@ -196,66 +193,33 @@ spec fn may_open(path: Path, options: Options) -> Bool {
     and io.Folder.open_or_create never returned _
 }
 
-fn complain(exit_code: u8, message: Str) -> u8 {
-  io.report(exit_code, "silo: {system.unquoted_line(message)}")
-}
+// How a command that failed has to end.
+data Ending { exit_code: u8, messages: List<Text> }
 
-fn complain_of_left_out(days: store.LeftOut) -> u8 {
-  for error in days.unreadable {
-    _ = complain(exit_failed, "this file can't be read, and was left out: {error}")
-  }
-
-  for error in days.unsaved {
-    _ = complain(exit_failed, "this file can't be saved: {error}")
-  }
-
-  if not days.damaged.is_empty() {
-    names = days.damaged.map(store.file_name).join(", ")
-    _ = complain(exit_failed, "these files are damaged, and were left out: {names}")
-  }
-
-  exit_failed
-}
+fn refused(message: Str) -> Ending { Ending { exit_code: 1, messages: [message] } }
+fn failed(messages: [Text]) -> Ending { Ending { exit_code: 3, messages } }
 
 fn main() -> u8 {
   options = cli.read<Options>(program) catch e { return cli.report(e) }
   run(options) catch failure {
-    return match failure {
-      cli.Error(error) => cli.report(error)
-      batch.BadLine(bad) =>
-        complain(exit_refused, "nothing was added: line {bad.line}: {bad.problem.message}")
-      batch.Empty(_) => complain(exit_refused, "nothing was added: the input is empty")
-      day.Conflict(conflict) => {
-        taken = report.timestamp(conflict.date, conflict.at)
-        complain(
-          exit_refused,
-          "nothing was added: {conflict.sensor} has another temperature at {taken}",
-        )
-      }
-      day.Damaged(damaged) =>
-        complain(exit_failed, "nothing was added: {store.file_name(damaged.date)} is damaged")
-      store.NoDays(_) => complain(
-        exit_failed,
-        "\"{options.store.text()}\" has no readings: there's no day's file in it",
-      )
-      store.NoDaysInPeriod(_) => complain(
-        exit_failed,
-        "\"{options.store.text()}\" has no readings in that period: there's no day's file for it",
-      )
-      store_folder.Switched(_) => complain(
-        exit_failed,
-        "\"{options.store.text()}\" was moved or pointed at another store during this command",
-      )
-      store.LeftOut(days) => complain_of_left_out(days)
-      NothingToCompare(nothing) => {
-        _ = complain_of_left_out(nothing.left_out)
-        complain(
-          exit_failed,
-          "nothing to compare: no sensor has a chosen day that's usable and has a base",
-        )
-      }
-      io.Error(error) => complain(exit_failed, "{error}")
+    store_name = options.store.text()
+    ending = match failure {
+      cli.Error(error) => return cli.report(error)
+      batch.BadLine(bad) => refused(report.bad_line(bad))
+      batch.Empty(_) => refused(report.empty_input())
+      day.Conflict(reading) => refused(report.conflict(reading))
+      day.Damaged(damaged) => failed([report.damaged_day(damaged)])
+      store.NoDays(_) => failed([report.no_days(store_name)])
+      store.NoDaysInPeriod(_) => failed([report.no_days_in_period(store_name)])
+      store_folder.Switched(_) => failed([report.switched(store_name)])
+      store.LeftOut(days) => failed(report.left_out(days))
+      NothingToCompare(nothing) =>
+        failed(report.left_out(nothing.left_out) + [report.nothing_to_compare()])
+      io.Error(error) => failed(["{error}"])
     }
+
+    for message in ending.messages { report.complain(message) }
+    return ending.exit_code
   }
 
   0

@@ -1,10 +1,30 @@
-// What the commands print.
+// The wording of the commands' answers, warnings and failures. Only a wrong command line and what's
+// wrong with a line of input are worded elsewhere, in command_line.stet and `batch.Problem`.
 import csv
+import io
+import system
 import time
+import ./batch { BadLine }
 import ./buckets { Bucket, Offset, Tier }
+import ./command_line { program }
+import ./day { Conflict, Damaged }
 import ./rises { Rise }
 import ./store
 import ./summary { Degrees }
+
+// Answers, for standard output
+
+// Scripts read this line, so its numbers have no commas.
+pub fn acknowledgment(added: Int, sent: Int, skipped: Int?) -> Text {
+  noun = if added == 1 { "reading" } else { "readings" }
+  third_part = if skipped is some(lines) { ", {lines} skipped" } else { "" }
+  "added {added} {noun}, {sent - added} already stored{third_part}\n"
+}
+
+pub fn rollup(folded: store.Folded) -> Text {
+  into_hours = folded.into_hours.with_noun("day", "days")
+  "folded {into_hours} into hourly summaries and {folded.into_days} into daily ones\n"
+}
 
 // The table of `history` and `hot-spots`, to be filled by `bucket_row`.
 pub fn bucket_table() -> csv.Writer {
@@ -51,26 +71,67 @@ fn csv_with_header(columns: [Text]) -> csv.Writer {
 fn degrees(value: Degrees) -> Text { value.text().without_trailing_zeros() }
 
 // RFC 3339 in UTC, with a fraction only if the time has one.
-pub fn timestamp(date: time.Date, at: Offset) -> Text {
+fn timestamp(date: time.Date, at: Offset) -> Text {
   "{time.Timestamp.of(date.start_of_day() + 1us * at)}"
 }
 
-// Scripts read this line, so its numbers have no commas.
-pub fn acknowledgment(added: Int, sent: Int, skipped: Int?) -> Text {
-  noun = if added == 1 { "reading" } else { "readings" }
-  third_part = if skipped is some(lines) { ", {lines} skipped" } else { "" }
-  "added {added} {noun}, {sent - added} already stored{third_part}\n"
-}
+// Warnings, for standard error
+
+// This prints a sensor's name just as it's stored, where `complain` would escape some.
+pub fn warn(message: Str) { io.print_error("{program}: {message}") }
 
 pub fn skipped(sensor: Str, lines: Int) -> Text {
-  "silo: skipped {lines} {if lines == 1 { "line" } else { "lines" }} with a fault code from {sensor}"
+  "skipped {lines} {if lines == 1 { "line" } else { "lines" }} with a fault code from {sensor}"
 }
 
 pub fn not_compared(sensor: Str) -> Text {
-  "silo: {sensor} was not compared: none of its chosen days is usable and has a base"
+  "{sensor} was not compared: none of its chosen days is usable and has a base"
 }
 
-pub fn rollup(folded: store.Folded) -> Text {
-  into_hours = folded.into_hours.with_noun("day", "days")
-  "folded {into_hours} into hourly summaries and {folded.into_days} into daily ones\n"
+// Failures, for standard error
+
+// A failure may name any path, so its message is escaped to keep it on one line.
+pub fn complain(message: Str) { Log.line("{program}: {system.unquoted_line(message)}") }
+
+pub fn bad_line(bad: BadLine) -> Text { nothing_added("line {bad.line}: {bad.problem.message}") }
+
+pub fn empty_input() -> Text { nothing_added("the input is empty") }
+
+pub fn conflict(reading: Conflict) -> Text {
+  taken = timestamp(reading.date, reading.at)
+  nothing_added("{reading.sensor} has another temperature at {taken}")
+}
+
+// Only `add` fails at a damaged day. The other commands leave it out.
+pub fn damaged_day(damaged: Damaged) -> Text {
+  nothing_added("{store.file_name(damaged.date)} is damaged")
+}
+
+fn nothing_added(reason: Str) -> Text { "nothing was added: {reason}" }
+
+pub fn no_days(store_name: Str) -> Text {
+  "\"{store_name}\" has no readings: there's no day's file in it"
+}
+
+pub fn no_days_in_period(store_name: Str) -> Text {
+  "\"{store_name}\" has no readings in that period: there's no day's file for it"
+}
+
+pub fn switched(store_name: Str) -> Text {
+  "\"{store_name}\" was moved or pointed at another store during this command"
+}
+
+pub fn nothing_to_compare() -> Text {
+  "nothing to compare: no sensor has a chosen day that's usable and has a base"
+}
+
+pub fn left_out(days: store.LeftOut) -> List<Text> {
+  var messages = days.unreadable.map(error => "this file can't be read, and was left out: {error}")
+  messages += days.unsaved.map(error => "this file can't be saved: {error}")
+  if not days.damaged.is_empty() {
+    names = days.damaged.map(store.file_name).join(", ")
+    messages.push("these files are damaged, and were left out: {names}")
+  }
+
+  messages
 }

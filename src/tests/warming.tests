@@ -1,6 +1,6 @@
 // The `warming` command. damage.tests has what it does with a day that's damaged.
 import server/scenarios { CommandResult, run_command }
-import ./helpers { rise_table, silo, with_tool }
+import ./helpers { add_four_days, rise_table, silo, with_tool }
 
 const trial_season = """
   bin1/3m,2026-03-01T03:00:00Z,10
@@ -153,6 +153,15 @@ test "a sensor that's new, has stopped or has too few readings is named, in orde
         stdout: rise_table([]),
         stderr: not_compared(["new", "sparse", "stopped"]),
       }
+  })
+}
+
+test "a sensor that wasn't compared is named as it was sent, with no escapes" with scenarios {
+  with_tool(() => {
+    add_four_days()
+    _ = silo("add", `"{""b""}"` + ",2027-01-01T08:00:00Z,20\n")
+    expect run_command("db warming --rise 2")
+      == CommandResult { stdout: rise_table([]), stderr: not_compared([`{"b"}`]) }
   })
 }
 
