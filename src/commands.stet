@@ -3,6 +3,7 @@ import io
 import time
 import ./batch
 import ./command_line { Add, History, HotSpots, Options, Rollup, Warming }
+import ./day_files { has_found_a_day }
 import ./period { all_days }
 import ./report
 import ./retention { Retention }
@@ -21,26 +22,22 @@ pub fn run(options: Options) {
   }
 
   // Whatever the options, only `add` saves the clock's own day or a later one.
-  claim before store.save(_, saved) {
+  claim before day_files.save(_, saved) {
     options.command is :add(..)
       or (last Clock.now() returned now and saved.date.day_number() < time.date(now).day_number())
   }
 
   // A query or a rollup only prints its answer, or succeeds, if it has found a day in the folder.
-  claim before io.write_stdout(_) {
-    options.command is :add(..) or store.has_found_a_day(all_days)
-  }
+  claim before io.write_stdout(_) { options.command is :add(..) or has_found_a_day(all_days) }
 
-  claim if succeeds {
-    options.command is :add(..) or store.has_found_a_day(all_days)
-  }
+  claim if succeeds { options.command is :add(..) or has_found_a_day(all_days) }
 
   // `hot-spots` never gives an all-clear, or any table, for a period with no readings.
   claim before io.write_stdout(_) {
-    if options.command is :hot_spots(query) { store.has_found_a_day(query.period) }
+    if options.command is :hot_spots(query) { has_found_a_day(query.period) }
   }
 
-  claim if succeeds and options.command is :hot_spots(query) { store.has_found_a_day(query.period) }
+  claim if succeeds and options.command is :hot_spots(query) { has_found_a_day(query.period) }
 
   store_path = options.store.path()
   match options.command {

@@ -7,6 +7,7 @@ import ./batch
 import ./command_line { Options, program }
 import ./commands
 import ./day
+import ./day_files
 import ./report
 import ./store
 import ./store_folder
@@ -40,8 +41,8 @@ claim never uses files except [
 ]
 
 // A day is only saved by the two functions that are proved to keep its readings.
-claim never uses io.Folder.save except [store.save]
-claim never uses store.save except [store.add, store.roll_up]
+claim never uses io.Folder.save except [day_files.save]
+claim never uses day_files.save except [store.add, store.roll_up]
 
 // How a command that failed has to end.
 data Ending { exit_code: u8, messages: List<Text> }
@@ -59,7 +60,7 @@ fn main() -> u8 {
       batch.Empty(_) => refused(report.empty_input())
       day.Conflict(reading) => refused(report.conflict(reading))
       day.Damaged(damaged) => failed([report.damaged_day(damaged)])
-      store.NoDays(_) => failed([report.no_days(store_name)])
+      day_files.NoDays(_) => failed([report.no_days(store_name)])
       store.NoDaysInPeriod(_) => failed([report.no_days_in_period(store_name)])
       store_folder.Switched(_) => failed([report.switched(store_name)])
       store.LeftOut(days) => failed(report.left_out(days))

@@ -8,6 +8,7 @@ import ./batch { BadLine }
 import ./buckets { Bucket, Offset, Tier }
 import ./command_line { program }
 import ./day { Conflict, Damaged }
+import ./day_files { file_name }
 import ./rises { Rise }
 import ./store
 import ./summary { Degrees }
@@ -104,7 +105,7 @@ pub fn conflict(reading: Conflict) -> Text {
 
 // Only `add` fails at a damaged day. The other commands leave it out.
 pub fn damaged_day(damaged: Damaged) -> Text {
-  nothing_added("{store.file_name(damaged.date)} is damaged")
+  nothing_added("{file_name(damaged.date)} is damaged")
 }
 
 fn nothing_added(reason: Str) -> Text { "nothing was added: {reason}" }
@@ -129,7 +130,7 @@ pub fn left_out(days: store.LeftOut) -> List<Text> {
   var messages = days.unreadable.map(error => "this file can't be read, and was left out: {error}")
   messages += days.unsaved.map(error => "this file can't be saved: {error}")
   if not days.damaged.is_empty() {
-    names = days.damaged.map(store.file_name).join(", ")
+    names = days.damaged.map(file_name).join(", ")
     messages.push("these files are damaged, and were left out: {names}")
   }
 

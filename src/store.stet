@@ -1,14 +1,34 @@
-// A store is a folder with a file for each day, such as 2027-01-06.day.
-//
-// All that's known of a reading is in its day's file, and a file is only ever replaced whole, by a
-// rename. So a kill leaves each day as it was or as it should be, and there's nothing to recover.
+// The three jobs that a store does: adding readings, rolling them up, and visiting its days for a
+// query. Each opens the folder once, and keeps it locked until it's done.
 import io
 import time
 import ./batch { Batch }
 import ./day { Day }
+import ./day_files { load, load_or_start, save, stored_dates }
 import ./period { Period }
 import ./retention { Retention }
 import ./store_folder { StoreFolder, Switched }
+
+// The days that a rollup or a query passed over, so that one bad file can't hide the hot spots of
+// every other day, or keep them from being folded.
+pub data LeftOut {
+  damaged: List<time.Date> = [],
+  unreadable: List<io.Error> = [],
+  unsaved: List<io.Error> = [],
+}
+
+pub fn LeftOut.is_empty(self) -> Bool {
+  @damaged.is_empty() and @unreadable.is_empty() and @unsaved.is_empty()
+}
+
+// How many days a rollup has folded into each tier, and which it couldn't fold.
+pub data Folded { into_hours: Int = 0, into_days: Int = 0, left_out: LeftOut = LeftOut {} }
+
+// The store has days, but none in the period, so its logger may have stopped.
+pub data NoDaysInPeriod {}
+
+// What a query does with such a period. It refuses one if its answer would pass for an all-clear.
+pub type EmptyPeriod = allow | refuse
 
 // Returns how many of the readings were new, once they're all safe from a kill or a power cut. If
 // it's stopped, some days may have theirs and others not, and adding the batch again finishes it.
@@ -69,21 +89,6 @@ spec fn is_found_day_with(readings: Batch, updated: Day) -> Bool {
   }
 }
 
-// The days that a rollup or a query passed over, so that one bad file can't hide the hot spots of
-// every other day, or keep them from being folded.
-pub data LeftOut {
-  damaged: List<time.Date> = [],
-  unreadable: List<io.Error> = [],
-  unsaved: List<io.Error> = [],
-}
-
-pub fn LeftOut.is_empty(self) -> Bool {
-  @damaged.is_empty() and @unreadable.is_empty() and @unsaved.is_empty()
-}
-
-// How many days a rollup has folded into each tier, and which it couldn't fold.
-pub data Folded { into_hours: Int = 0, into_days: Int = 0, left_out: LeftOut = LeftOut {} }
-
 pub fn roll_up(path: Path, keep: Retention, today: time.Date) -> Folded {
   // All that's saved is the day that was just read, with the same readings in the tier that's due.
   claim before save(_, saved) {
@@ -124,12 +129,6 @@ pub fn roll_up(path: Path, keep: Retention, today: time.Date) -> Folded {
   folded
 }
 
-// The store has days, but none in the period, so its logger may have stopped.
-pub data NoDaysInPeriod {}
-
-// What a query does with such a period. It refuses one if its answer would pass for an all-clear.
-pub type EmptyPeriod = allow | refuse
-
 // Visits the stored days of a period in order, one in memory at a time.
 pub fn each_day(
   path: Path,
@@ -150,35 +149,6 @@ pub fn each_day(
   left_out
 }
 
-// The folder has no day's file, so it may be the wrong one, or on a disk that isn't mounted.
-pub data NoDays {}
-
-// Other names are left alone, such as the temporary file of a save that was killed.
-fn stored_dates(folder: StoreFolder) -> List<time.Date> {
-  dates = folder.list_names().filter_map(name => date_of(name))
-  if dates.is_empty() { fail NoDays {} }
-  dates
-}
-
-// Whether the folder has been listed, and had the file of some day in the period. It spells out
-// the dates, so that a slip in `Period.has` can't change the claims too.
-pub spec fn has_found_a_day(period: Period) -> Bool {
-  any io.Folder.list_names(_, below) returned names {
-    below == "" and any name in names {
-      date_of(name) is some(date)
-        and (if period.from is some(first) { first <= date })
-        and if period.to is some(last) { date <= last }
-    }
-  }
-}
-
-fn date_of(name: Str) -> time.Date? { time.Date.parse(try name.strip_suffix(".day")) }
-
-// A day's own file is never passed over, and no other name is taken for it.
-pub proof fn each_day_has_one_name(date: time.Date, name: Str) {
-  claim (date_of(name) == date) == (name == file_name(date))
-}
-
 fn load_or_leave_out(folder: StoreFolder, date: time.Date, edit left_out: LeftOut) -> Day? {
   load(folder, date) catch failure {
     match failure {
@@ -190,45 +160,3 @@ fn load_or_leave_out(folder: StoreFolder, date: time.Date, edit left_out: LeftOu
     return none
   }
 }
-
-fn load_or_start(folder: StoreFolder, date: time.Date) -> Day {
-  claim if succeeds { result.date == date }
-
-  // A day only starts empty if it has no file, so one that's damaged or can't be read isn't lost.
-  claim if succeeds {
-    (any load(_, on) returned stored { on == date and identical(stored, result) })
-      or (load(_, date) failed io.Error { reason: :missing, .. }
-        and every sensor: Text { result.holds(sensor, []) })
-  }
-
-  load(folder, date) catch io.Error { reason: :missing, .. } { Day.new(date) }
-}
-
-fn load(folder: StoreFolder, date: time.Date) -> Day {
-  claim if succeeds { result.date == date }
-
-  // If the day's file is as `save` wrote it, this gives the day that was saved.
-  claim if succeeds {
-    any StoreFolder.read(_, name) returned file {
-      name == file_name(date) and every saved: Day {
-        if day.is_file_of(file, saved) and saved.date == date {
-          result == saved and result.keeps(saved)
-        }
-      }
-    }
-  }
-
-  day.decode(folder.read(file_name(date)), date)
-}
-
-fn save(folder: StoreFolder, updated: Day) {
-  claim before io.Folder.save(_, name, file, _, _) {
-    name == file_name(updated.date) and day.is_file_of(file, updated)
-  }
-
-  claim if succeeds { io.Folder.save returned _ }
-
-  folder.save(file_name(updated.date), updated.encode())
-}
-
-pub fn file_name(date: time.Date) -> Text { "{date}.day" }

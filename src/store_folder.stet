@@ -42,7 +42,8 @@ pub fn StoreFolder.read(self, name: Str) -> List<u8> {
   }
 }
 
-// Refuses a link.
+// Refuses a link, even a broken one. `day_files.load_or_start` relies on that, since it takes a
+// broken link for a day that has no file.
 pub fn StoreFolder.save(self, name: Str, contents: [u8]) { @folder.save(name, contents) }
 
 pub fn StoreFolder.sync(self) { @folder.sync() }
