@@ -21,6 +21,18 @@ pub fn LeftOut.is_empty(self) -> Bool {
   @damaged.is_empty() and @unreadable.is_empty() and @unsaved.is_empty()
 }
 
+// Runs `work`, which reads a day, and notes the day if it's damaged or can't be read. A sensor's
+// readings are only unpacked when they're used, so `work` has to cover that as well as the load.
+fn LeftOut.attempt(edit self, work: fn() fails day.Damaged | io.Error | Switched) {
+  work() catch failure {
+    match failure {
+      day.Damaged(damaged) => @damaged.push(damaged.date)
+      io.Error(error) => @unreadable.push(error)
+      Switched(switched) => fail switched
+    }
+  }
+}
+
 // How many days a rollup has folded into each tier, and which it couldn't fold.
 pub data Folded { into_hours: Int = 0, into_days: Int = 0, left_out: LeftOut = LeftOut {} }
 
@@ -108,12 +120,13 @@ pub fn roll_up(path: Path, keep: Retention, today: time.Date) -> Folded {
   for date in stored_dates(folder) {
     tier = keep.tier_for(date, today)
     if tier == :reading { continue }
-    stored = load_or_leave_out(folder, date, edit folded.left_out) else continue
-    if not stored.tier.is_finer_than(tier) { continue }
-    coarser = stored.folded(tier) catch day.Damaged(_) {
-      folded.left_out.damaged.push(date)
-      continue
-    }
+    var due: Day? = none
+    folded.left_out.attempt(() => {
+      stored = load(folder, date)
+      if stored.tier.is_finer_than(tier) { due = stored.folded(tier) }
+    })
+
+    coarser = due else continue
 
     // One save both writes the summaries and discards what they replace.
     save(folder, coarser) catch error {
@@ -141,22 +154,6 @@ pub fn each_day(
   if dates.is_empty() and if_empty == :refuse { fail NoDaysInPeriod {} }
 
   var left_out = LeftOut {}
-  for date in dates {
-    stored = load_or_leave_out(folder, date, edit left_out) else continue
-    visit(stored) catch day.Damaged(_) { left_out.damaged.push(date) }
-  }
-
+  for date in dates { left_out.attempt(() => visit(load(folder, date))) }
   left_out
-}
-
-fn load_or_leave_out(folder: StoreFolder, date: time.Date, edit left_out: LeftOut) -> Day? {
-  load(folder, date) catch failure {
-    match failure {
-      day.Damaged(_) => left_out.damaged.push(date)
-      io.Error(error) => left_out.unreadable.push(error)
-      Switched(switched) => fail switched
-    }
-
-    return none
-  }
 }
