@@ -40,15 +40,7 @@ const date_size = "2027-01-06".size
 pub fn parse(input: [u8], faults: [Text] = [], place: Zone? = none) -> Batch {
   claim if succeeds { has_accepted_a_row() }
 
-  decoded = input.utf8()
-  if decoded is some(whole) and whole.is_blank() { fail Empty {} }
-
-  // A writer that died may have left "3" of "35.2", which couldn't be corrected once it's stored.
-  if input.last() != '\n' {
-    fail BadLine { line: input.count(byte => byte == '\n') + 1, problem: :cut_off }
-  }
-
-  text = decoded else fail BadLine { line: first_line_not_utf8(input), problem: :not_utf8 }
+  text = complete_text(input)
 
   // Most input is strict CSV already, and a large batch is worth not copying.
   if not text.has('"') and not text.contains(byte_order_mark) {
@@ -59,6 +51,29 @@ pub fn parse(input: [u8], faults: [Text] = [], place: Zone? = none) -> Batch {
   // another sensor that looks the same.
   unmarked = text.replace(byte_order_mark, "")
   parse_strict(csv.repair(unmarked, ',', csv.Leniency { trim_around_quotes: true }), faults, place)
+}
+
+// Refuses input that's cut off or isn't UTF-8. The order of these checks decides what the sender is
+// told, since some input would fail more than one.
+fn complete_text(input: [u8]) -> Str {
+  decoded = input.utf8()
+
+  // Blank input has no line that could have been cut off, so it needs no newline. It has no rows.
+  if decoded is some(text) and text.is_blank() { return "" }
+
+  // A writer that died may have left "3" of "35.2", which couldn't be corrected once it's stored.
+  if input.last() != '\n' {
+    fail BadLine { line: input.count(byte => byte == '\n') + 1, problem: :cut_off }
+  }
+
+  // This comes last because a cut may fall inside a character, and then the cut is what's wrong.
+  decoded else fail BadLine { line: first_line_not_utf8(input), problem: :not_utf8 }
+}
+
+fn first_line_not_utf8(input: [u8]) -> Int {
+  index = input.split('\n').list().find_where(line => line.utf8() is none)
+    else panic("a newline is never inside a character")
+  index + 1
 }
 
 fn parse_strict(text: Str, faults: [Text], place: Zone?) -> Batch {
@@ -80,13 +95,9 @@ pub spec fn has_accepted_a_row() -> Bool {
   any Batch.add_row(_, cells, _, _) returned _ { cells.size == 3 }
 }
 
-fn first_line_not_utf8(input: [u8]) -> Int {
-  index = input.split('\n').list().find_where(line => line.utf8() is none)
-    else panic("a newline is never inside a character")
-  index + 1
-}
-
-// A header is skipped wherever it is, so that several exports can be joined into one input.
+// Checks a row's cells, and files its reading under its day and sensor. A row with a fault code is
+// counted as skipped instead, once its sensor and time have passed. A header is ignored wherever it
+// is, so that several exports can be joined into one input.
 fn Batch.add_row(edit self, cells: [Text], faults: [Text], place: Zone?) {
   // A row with a fault code leaves the readings as they were, and no other row counts as skipped.
   claim if cells.size == 3 and faults.has(cells[2].trim()) {

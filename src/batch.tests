@@ -51,6 +51,11 @@ test "a bad line is named, with what's wrong" {
   expect problem_in("a,2027-01-01T00:00:01Z,-999\n") == :bad_temperature
 }
 
+test "input that stops inside a character is cut off, and blank input never is" {
+  expect problem_in("ü".bytes[..1]) == :cut_off
+  expect parse("\n ") fails Empty {}
+}
+
 test "a line with a fault code has to be good in every other way" {
   expect problem_in("a,2027-01-01T00:00:01Z,ERR\n", ["ERR"]) is none
   expect problem_in("a,2027-01-01T00:00:01Z,ERR", ["ERR"]) == :cut_off
