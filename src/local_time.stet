@@ -6,12 +6,16 @@ import zone { LocalTime, Zone }
 // one could merge two readings or misplace one, and a stored reading can't be corrected.
 pub type Refusal = invalid | repeated | skipped
 
+// Every field up to a time's fraction has a fixed width, so its seconds are always in one place.
+const minute_end = "2016-12-31 23:59".size
+const second_end = "2016-12-31 23:59:60".size
+
 // Takes just what `time.parse` does, with the zone left off.
 pub fn parse(text: Str, place: Zone) -> Moment {
   claim if succeeds { time.min_millis <= result.ms() <= time.max_millis }
 
   // A time that's accepted is the one instant at which the place's clocks showed it.
-  claim if succeeds and text.slice(16, 19) != ":60" {
+  claim if succeeds and not spells_second_60(text) {
     time.parse("{text}Z") is some(shown)
       and if is_mid_calendar(shown) {
         every moment: Moment { shows(place, moment, shown) == (moment == result) }
@@ -19,17 +23,17 @@ pub fn parse(text: Str, place: Zone) -> Moment {
   }
 
   // One that's well written is only refused if they showed it more than once, or never.
-  claim if fails and text.slice(16, 19) != ":60" and time.parse("{text}Z") is some(shown) {
+  claim if fails and not spells_second_60(text) and time.parse("{text}Z") is some(shown) {
     if is_mid_calendar(shown) { shows_twice(place, shown) or never_shows(place, shown) }
   }
 
-  if text.slice(16, 19) == ":60" { return parse_leap_second(text, place) }
+  if text.slice(minute_end, second_end) == ":60" { return parse_leap_second(text, place) }
   instant_of(as_if_utc(text), place)
 }
 
 // A leap second is only valid at certain times in UTC, so it's found from the second before it.
 fn parse_leap_second(text: Str, place: Zone) -> Moment {
-  before = instant_of(as_if_utc("{text[..17]}59{text[19..]}"), place)
+  before = instant_of(as_if_utc("{text[..minute_end]}:59{text[second_end..]}"), place)
   in_utc = time.parse(zone.format("%FT%H:%M:60.%fZ", before))
   if in_utc != before + 1s { fail Refusal.invalid }
   before + 1s
@@ -66,6 +70,10 @@ fn instant_of(shown: Moment, place: Zone) -> Moment {
   if not time.min_millis <= moment.ms() <= time.max_millis { fail Refusal.invalid }
   moment
 }
+
+// The claims leave out leap seconds. This counts the 16 bytes of YYYY-MM-DD hh:mm for itself, so
+// that a slip in the code's constants can't change what they leave out.
+spec fn spells_second_60(text: Str) -> Bool { text.slice(16, 16 + ":60".size) == ":60" }
 
 spec fn shows_twice(place: Zone, shown: Moment) -> Bool {
   any first: Moment, last: Moment {
