@@ -13,8 +13,10 @@ import ./summary { Temperature }
 pub const program: Literal = "silo"
 
 // Keeps grain silo temperatures in the folder STORE, and folds the older ones into summaries.
-pub data Options { store: cli.File, command: Command }
-  where command.has_dates_in_order(), "--from is after --to"
+pub data Options { store: cli.File, command: CheckedCommand }
+
+// With this rule on Options, `stet needs` couldn't tell that the store is the first operand.
+pub type CheckedCommand = Command where it.has_dates_in_order(), "--from is after --to"
 
 pub type Command =
   // store CSV rows of sensor,time,temperature from FILE or standard input
