@@ -1,8 +1,6 @@
 // What `add` acknowledges and what it refuses. fault_codes.tests and zones.tests have its options.
 import server/scenarios { CommandResult, read_file_bytes, run_command, write_file }
-import ./helpers {
-  details, has_made_folder, input_header, rollups, silo, table, two_days, with_tool,
-}
+import ./helpers { details, has_made_folder, input_header, rollups, silo, two_days, with_tool }
 
 test "add acknowledges new readings and repeats" with scenarios {
   with_tool(() => {

@@ -1,6 +1,6 @@
 // Two commands that run at the same time.
 import server/scenarios { check_concurrent, write_file }
-import ./helpers { details, silo, table, with_tool }
+import ./helpers { details, silo, with_tool }
 
 table Concurrent | arguments: Str {
   add_late       | "db add late"

@@ -1,6 +1,6 @@
 // A folder or a period that has no readings mustn't look like cool grain.
 import server/scenarios { CommandResult, run_command, write_file }
-import ./helpers { header, input_header, no_readings, silo, table, with_tool }
+import ./helpers { header, input_header, no_readings, silo, with_tool }
 
 const no_readings_in_period = CommandResult {
   exit_code: 3,
